@@ -1,0 +1,3 @@
+# pin-lyrics
+
+Times an album's lyrics through an unreliable outside aligner. It's being built: see SPEC.md.

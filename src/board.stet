@@ -1,0 +1,230 @@
+// What's known of one song's timing. Every answer from the aligner has to get past this module,
+// which refuses any that would break a rule, so the code that plans the questions needs no proofs.
+import ./album { Ms, Song }
+import ./words
+
+pub type Percent = Int where 0 <= it <= 100
+pub data Span { start: Ms, end: Ms } where start < end
+
+// Where the aligner heard a line, and how sure it was.
+pub data Heard { span: Span, confidence: Percent }
+
+// The lines `first..end`, which are sung inside `window`. On each side is an anchor, or the song's
+// edge. Whatever is found in a stretch depends on those anchors, since they set its window.
+pub data Stretch { first: Size, end: Size, window: Span } where first < end
+
+pub fn Stretch.size(self) -> Size { @end - @first }
+
+pub data Timing { heard: Heard, is_anchor: Bool, found_in: Stretch }
+
+// Whether line `i` ends early enough to leave a millisecond for each line before line `j`.
+pub fn leaves_room(i: Size, end: Ms, j: Size, start: Ms) -> Bool { end + (j - i - 1) <= start }
+
+// Whether the line is in the stretch, and leaves a millisecond for each of its other lines.
+pub fn Stretch.has_room_for(self, line: Size, span: Span) -> Bool {
+  @first <= line < @end
+    and @window.start + (line - @first) <= span.start
+    and span.end + (@end - 1 - line) <= @window.end
+}
+
+fn anchor_span(timings: [Timing?], line: Int) -> Span? {
+  if timings.get(line) is some(some(timing)) and timing.is_anchor {
+    timing.heard.span
+  } else {
+    none
+  }
+}
+
+// Whether the anchors that set this stretch's window are still there.
+fn stands(stretch: Stretch, timings: [Timing?], duration: Ms) -> Bool {
+  opens = if stretch.first == 0 { some(0) } else { anchor_span(timings, stretch.first - 1)?.end }
+  closes = if stretch.end == timings.size {
+    some(duration)
+  } else {
+    anchor_span(timings, stretch.end)?.start
+  }
+
+  opens == stretch.window.start and closes == stretch.window.end
+}
+
+// `keys` and `timings` have an item for each of the song's lines.
+pub type Board {
+  pub readonly song: Song,
+  pub readonly keys: List<Text>,
+  pub readonly timings: List<Timing?>,
+}
+  claim @keys.size == @song.lines.size and @timings.size == @song.lines.size
+  claim every i in 0..@keys.size { @keys[i] == words.key(@song.lines[i]) }
+
+  // **In order.** Timed lines never overlap, and leave room in the song for all the others.
+  claim every i, slot in @timings {
+    if slot is some(timing) {
+      i <= timing.heard.span.start
+        and timing.heard.span.end + (@timings.size - 1 - i) <= @song.duration_ms
+    }
+  }
+  claim every i in 0..@timings.size {
+    every j in i + 1..@timings.size {
+      if @timings[i] is some(a) and @timings[j] is some(b) {
+        a.heard.span.end + (j - i - 1) <= b.heard.span.start
+      }
+    }
+  }
+
+  // **Nothing outlives its anchors.** Each timing was found between anchors that are still there.
+  claim every i, slot in @timings {
+    if slot is some(timing) {
+      timing.found_in.has_room_for(i, timing.heard.span)
+        and stands(timing.found_in, @timings, @song.duration_ms)
+    }
+  }
+
+  // **No anchor repeats** in the stretch where it was found. A first anchor's is the whole song.
+  claim every i, slot in @timings {
+    if slot is some(timing) and timing.is_anchor {
+      every j in 0..@keys.size {
+        if j != i and timing.found_in.first <= j < timing.found_in.end { @keys[j] != @keys[i] }
+      }
+    }
+  }
+
+pub fn Board.new(take song: Song) -> Board {
+  claim result.song == old song
+  claim every slot in result.timings { slot is none }
+
+  keys = song.lines.map(line => words.key(line))
+  timings = List<Timing?>.filled(song.lines.size, none)
+  Board { song, keys, timings }
+}
+
+// Returns each run of untimed lines, in order. They can be worked on independently.
+pub fn Board.open_stretches(self) -> List<Stretch> {
+  var open = List<Stretch>(), first: Size = 0, start: Ms = 0
+  for line, slot in @timings {
+    timing = slot else continue
+    if first < line {
+      open.push(Stretch { first, end: line, window: Span { start, end: timing.heard.span.start } })
+    }
+
+    first = line + 1
+    start = timing.heard.span.end
+  }
+
+  if first < @timings.size {
+    open.push(Stretch { first, end: @timings.size, window: Span { start, end: @song.duration_ms } })
+  }
+
+  open
+}
+
+pub fn Board.is_whole_song(self, stretch: Stretch) -> Bool { stretch.size() == @timings.size }
+
+// Whether another of the lines `first..end` sounds like this one.
+pub fn Board.repeats_in(self, line: Size, first: Size, end: Size) -> Bool {
+  for other in first..end {
+    if other != line and @keys[other] == @keys[line] { return true }
+  }
+
+  false
+}
+
+// Whether this span would be in order with every line that's timed.
+fn Board.is_in_order(self, line: Size, span: Span) -> Bool {
+  for other, slot in @timings {
+    timing = slot else continue
+    if other < line and not leaves_room(other, timing.heard.span.end, line, span.start) {
+      return false
+    }
+
+    if other > line and not leaves_room(line, span.end, other, timing.heard.span.start) {
+      return false
+    }
+  }
+
+  true
+}
+
+// Makes an anchor of a line that was located in this stretch. Returns false if it can't be one.
+pub fn Board.pin(edit self, stretch: Stretch, line: Size, heard: Heard) -> Bool {
+  claim @song == old @song
+  claim if result {
+    @timings[line] == Timing { heard, is_anchor: true, found_in: stretch }
+  }
+
+  claim every i in 0..@timings.size {
+    if not result or i != line { @timings[i] == (old @timings)[i] }
+  }
+
+  // A line that's written twice in the song can't be pinned until there's another anchor.
+  claim if result and (every slot in old @timings { slot is none }) {
+    every other in 0..@song.lines.size { other == line or @song.lines[other] != @song.lines[line] }
+  }
+
+  if not stands(stretch, @timings, @song.duration_ms) { return false }
+  if not stretch.has_room_for(line, heard.span) or @timings[line] is not none { return false }
+  if @repeats_in(line, stretch.first, stretch.end) { return false }
+  if not @is_in_order(line, heard.span) { return false }
+
+  @timings[line] = Timing { heard, is_anchor: true, found_in: stretch }
+  true
+}
+
+// Times all of an open stretch's lines, or else returns false and times none of them.
+pub fn Board.fill(edit self, stretch: Stretch, answer: [Heard]) -> Bool {
+  claim @song == old @song
+  claim every i in 0..@timings.size {
+    if result and stretch.first <= i < stretch.end {
+      @timings[i]
+        == Timing { heard: answer[i - stretch.first], is_anchor: false, found_in: stretch }
+    } else {
+      @timings[i] == (old @timings)[i]
+    }
+  }
+
+  if not stands(stretch, @timings, @song.duration_ms) { return false }
+  if @timings[stretch.first..stretch.end].any(slot => slot is not none) { return false }
+  if not is_possible(stretch, answer) { return false }
+
+  for offset, heard in answer {
+    invariant @song == old @song and @keys == old @keys and @timings.size == (old @timings).size
+    invariant every i in 0..@timings.size {
+      if stretch.first <= i < stretch.first + offset {
+        @timings[i]
+          == Timing { heard: answer[i - stretch.first], is_anchor: false, found_in: stretch }
+      } else {
+        @timings[i] == (old @timings)[i]
+      }
+    }
+
+    @timings[stretch.first + offset] = Timing { heard, is_anchor: false, found_in: stretch }
+  }
+
+  true
+}
+
+// Whether the answer has a span for each of the stretch's lines, in order and inside its window.
+fn is_possible(stretch: Stretch, answer: [Heard]) -> Bool {
+  claim if result { answer.size == stretch.size() }
+  claim if result {
+    every i, heard in answer { stretch.has_room_for(stretch.first + i, heard.span) }
+  }
+
+  claim if result {
+    every i in 0..answer.size {
+      every j in i + 1..answer.size { answer[i].span.end + (j - i - 1) <= answer[j].span.start }
+    }
+  }
+
+  if answer.size != stretch.size() { return false }
+
+  var reached = stretch.window.start
+  for done, heard in answer {
+    invariant every i in 0..done { answer[i].span.end + (done - i - 1) <= reached }
+
+    if heard.span.start < reached { return false }
+    if not stretch.has_room_for(stretch.first + done, heard.span) { return false }
+    reached = heard.span.end
+  }
+
+  true
+}

@@ -1,0 +1,61 @@
+import ./album { Line }
+
+fn board_of(lines: [Str]) -> Board {
+  Board.new(Song { title: "", audio: "", duration_ms: 100, lines: lines.map(line => Line(line)) })
+}
+
+fn at(start: Ms, end: Ms) -> Heard { Heard { span: Span { start, end }, confidence: 90 } }
+
+fn stretch(first: Size, end: Size, from_ms: Ms, to_ms: Ms) -> Stretch {
+  Stretch { first, end, window: Span { start: from_ms, end: to_ms } }
+}
+
+test "anchors divide a song into stretches" {
+  var board = board_of(["a", "b", "c", "d", "e"])
+  whole = stretch(0, 5, 0, 100)
+  expect board.open_stretches() == [whole]
+
+  expect board.pin(whole, 1, at(20, 30)) and board.pin(whole, 2, at(30, 40))
+  expect board.open_stretches() == [stretch(0, 1, 0, 20), stretch(3, 5, 40, 100)]
+
+  expect board.fill(stretch(3, 5, 40, 100), [at(40, 60), at(60, 100)])
+  expect board.open_stretches() == [stretch(0, 1, 0, 20)]
+}
+
+test "a repeated line can't be a first anchor, but can be one where it's alone" {
+  var board = board_of(["Hold on", "verse", "hold on!"])
+  expect not board.pin(stretch(0, 3, 0, 100), each(0, 2), at(10, 20))
+
+  // Nor can a caller make up a stretch that leaves the other copy out.
+  expect not board.pin(stretch(0, 2, 0, 100), 0, at(10, 20))
+
+  expect board.pin(stretch(0, 3, 0, 100), 1, at(40, 50))
+  expect board.pin(stretch(0, 1, 0, 40), 0, at(10, 20))
+}
+
+test "an anchor has to leave room for the other lines" {
+  var board = board_of(["a", "b", "c", "d", "e"])
+  whole = stretch(0, 5, 0, 100)
+  expect not board.pin(whole, 1, each(at(0, 10), at(90, 98), at(200, 300)))
+  expect board.pin(whole, 1, at(1, 10))
+  expect not board.pin(whole, 1, at(20, 30))
+  expect not board.pin(whole, 3, at(10, 20))
+  expect board.pin(whole, 3, at(11, 99))
+}
+
+test "an impossible answer times nothing" {
+  var board = board_of(["a", "b", "c"])
+  expect board.pin(stretch(0, 3, 0, 100), 0, at(10, 20))
+
+  answers: List<List<Heard>> = [
+    [],
+    [at(20, 30)],
+    [at(20, 30), at(30, 40), at(40, 50)],
+    [at(19, 30), at(30, 40)],
+    [at(20, 31), at(30, 40)],
+    [at(50, 60), at(30, 40)],
+    [at(20, 30), at(30, 101)],
+  ]
+  for answer in answers { expect not board.fill(stretch(1, 3, 20, 100), answer) }
+  expect board.open_stretches() == [stretch(1, 3, 20, 100)]
+}

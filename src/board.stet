@@ -228,3 +228,50 @@ fn is_possible(stretch: Stretch, answer: [Heard]) -> Bool {
 
   true
 }
+
+// Takes an anchor away, along with every timing that depended on it, directly or through others.
+pub fn Board.withdraw(edit self, anchor: Size) {
+  require anchor < @timings.size
+  claim @song == old @song
+  claim @timings[anchor] is none
+  claim every slot in @timings {
+    if slot is some(timing) {
+      timing.found_in.first != anchor + 1 and timing.found_in.end != anchor
+    }
+  }
+
+  // Nothing else is lost: another line keeps its timing exactly if its own anchors are still there.
+  claim every i in 0..@timings.size {
+    if i != anchor
+        and (old @timings)[i] is some(timing)
+        and stands(timing.found_in, @timings, @song.duration_ms) {
+      @timings[i] == timing
+    } else {
+      @timings[i] is none
+    }
+  }
+
+  @timings[anchor] = none
+  while find_orphan(@timings, @song.duration_ms) is some(orphan) {
+    invariant @song == old @song and @keys == old @keys and @timings.size == (old @timings).size
+    invariant @timings[anchor] is none
+    invariant every i in 0..@timings.size {
+      @timings[i] is none or @timings[i] == (old @timings)[i]
+    }
+
+    invariant every i in 0..@timings.size {
+      if i != anchor and @timings[i] is none and (old @timings)[i] is some(timing) {
+        not stands(timing.found_in, @timings, @song.duration_ms)
+      }
+    }
+
+    @timings[orphan] = none
+  }
+}
+
+// Finds a line that was timed next to an anchor that's gone.
+fn find_orphan(timings: [Timing?], duration: Ms) -> Size? {
+  timings.find_where(
+    slot => slot is some(timing) and not stands(timing.found_in, timings, duration)
+  )
+}

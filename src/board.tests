@@ -59,3 +59,54 @@ test "an impossible answer times nothing" {
   for answer in answers { expect not board.fill(stretch(1, 3, 20, 100), answer) }
   expect board.open_stretches() == [stretch(1, 3, 20, 100)]
 }
+
+fn Board.timed_lines(self) -> List<Int> {
+  var lines = List<Int>()
+  for line, slot in @timings {
+    if slot is not none { lines.push(line) }
+  }
+
+  lines
+}
+
+// Lines 1, 5 and 7 are first anchors, and line 3 is a later one that was found between 1 and 5.
+fn full_board() -> Board {
+  var board = board_of(["a", "b", "c", "d", "e", "f", "g", "h", "i"])
+  for line in [1, 5, 7] {
+    expect board.pin(stretch(0, 9, 0, 100), line, at(line * 10, line * 10 + 10))
+  }
+
+  expect board.pin(stretch(2, 5, 20, 50), 3, at(30, 40))
+  for open in board.open_stretches() {
+    expect board.fill(open, [at(open.first * 10, open.first * 10 + 10)])
+  }
+
+  board
+}
+
+fn left_without(anchor: Size) -> List<Int> {
+  var board = full_board()
+  board.withdraw(anchor)
+  board.timed_lines()
+}
+
+test "withdrawing an anchor discards what depended on it, and nothing else" {
+  expect left_without(3) == [0, 1, 5, 6, 7, 8]
+  expect left_without(7) == [0, 1, 2, 3, 4, 5]
+
+  // Line 4 lies between 3 and 5, so it only depends on line 1 through line 3.
+  expect left_without(1) == [5, 6, 7, 8]
+  expect left_without(5) == [0, 1, 7, 8]
+}
+
+test "an answer that comes after its anchor was withdrawn or moved is refused" {
+  var board = board_of(["a", "b"])
+  whole = stretch(0, 2, 0, 100)
+  late = stretch(1, 2, 20, 100)
+  expect board.pin(whole, 0, at(10, 20))
+  board.withdraw(0)
+  expect not board.fill(late, [at(50, 60)]) and not board.pin(late, 1, at(50, 60))
+
+  expect board.pin(whole, 0, at(10, 25))
+  expect not board.fill(late, [at(50, 60)]) and not board.pin(late, 1, at(50, 60))
+}

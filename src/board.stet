@@ -119,6 +119,16 @@ pub fn Board.open_stretches(self) -> List<Stretch> {
 
 pub fn Board.is_whole_song(self, stretch: Stretch) -> Bool { stretch.size() == @timings.size }
 
+// Returns the anchors at an open stretch's edges, each with its line.
+pub fn Board.anchors_around(self, stretch: Stretch) -> List<(Size, Heard)> {
+  var around = List<(Size, Heard)>()
+  for line in [stretch.first - 1, stretch.end] {
+    if @timings.get(line) is some(some(timing)) { around.push((line, timing.heard)) }
+  }
+
+  around
+}
+
 // Whether another of the lines `first..end` sounds like this one.
 pub fn Board.repeats_in(self, line: Size, first: Size, end: Size) -> Bool {
   for other in first..end {

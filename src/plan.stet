@@ -16,6 +16,9 @@ pub const min_confidence = 60
 // How many times a stretch is asked for, if the answers are impossible.
 const max_bad_answers = 3
 
+// How many anchors one line may cost. If it still doesn't fit, it probably isn't sung as written.
+const max_misfits = 3
+
 pub type Task = locate(line: Size) | align
 pub data Question { stretch: Stretch, task: Task }
 
@@ -43,9 +46,22 @@ type Work {
   setback: Setback? = none,  // why it couldn't be aligned as a whole
 }
 
-pub type Plan { pub readonly board: Board, work: Map<Stretch, Work> = Map() }
+pub type Plan {
+  pub readonly board: Board,
+  work: Map<Stretch, Work> = Map(),
 
-pub fn Plan.new(take song: Song) -> Plan { Plan { board: Board.new(song) } }
+  // These lines are only located again as a last resort, since the aligner may repeat its mistake.
+  pub readonly withdrawn: Set<Size> = Set(),
+
+  // For each line, how often it was inside a stretch that didn't fit, and how often at its edge.
+  misfits: List<Int>,
+  strikes: List<Int>,
+}
+
+pub fn Plan.new(take song: Song) -> Plan {
+  zeros = List.filled(song.lines.size, 0)
+  Plan { board: Board.new(song), misfits: zeros, strikes: zeros }
+}
 
 // Whether an answer to this question would still be of use.
 pub fn Plan.awaits(self, question: Question) -> Bool {
@@ -71,14 +87,27 @@ pub fn Plan.new_questions(edit self) -> List<Question> {
 }
 
 fn Plan.next_tasks(self, stretch: Stretch, work: Work) -> List<Task> {
-  if work.setback is not none { return [] }
+  lines = @lines_to_locate(stretch, work)
+  if lines.is_empty() and work.setback is none { return [:align] }
+  lines.map(line => Task.locate(line))
+}
 
-  if @board.is_whole_song(stretch) or stretch.size() > max_short_lines {
-    lines = anchors.candidates(@board, stretch, anchor_spacing, work.tried)
-    if not lines.is_empty() { return lines.map(line => Task.locate(line)) }
+fn Plan.lines_to_locate(self, stretch: Stretch, work: Work) -> List<Size> {
+  passed_over = work.tried.union(@withdrawn)
+  if work.setback is none {
+    is_ready = stretch.size() <= max_short_lines and not @board.is_whole_song(stretch)
+    return if is_ready {
+      []
+    } else {
+      anchors.candidates(@board, stretch, anchor_spacing, passed_over)
+    }
   }
 
-  [:align]
+  // It can't be aligned whole, so save what can be found a line at a time. Withdrawn lines come
+  // last, when their window is as narrow as it will get.
+  if stretch.size() == 1 { return [] }
+  lines = anchors.candidates(@board, stretch, 1, passed_over)
+  if lines.is_empty() { anchors.candidates(@board, stretch, 1, work.tried) } else { lines }
 }
 
 // Takes in an answer, unless its question has been overtaken.
@@ -119,7 +148,8 @@ fn Plan.hear_alignment(edit self, stretch: Stretch, answer: Answer) {
   match answer {
     :heard(lines) => if not @board.fill(stretch, lines) { @count_bad_answer(stretch) }
     :setback(:bad_answer) => @count_bad_answer(stretch)
-    :setback(setback) => @work[stretch].setback = setback
+    :setback(:no_fit) => @resolve_misfit(stretch)
+    :setback(:refused) => @work[stretch].setback = :refused
     :silence => {}
   }
 }
@@ -128,4 +158,23 @@ fn Plan.count_bad_answer(edit self, stretch: Stretch) {
   edit work = @work[stretch]
   work.bad_answers += 1
   if work.bad_answers >= max_bad_answers { work.setback = :bad_answer }
+}
+
+// The lines don't fit between their anchors, so one of those is probably wrong. This withdraws the
+// one that's been beside more misfits, or else the one that the aligner was less sure of.
+fn Plan.resolve_misfit(edit self, stretch: Stretch) {
+  for line in stretch.first..stretch.end { @misfits[line] += 1 }
+  are_words_at_fault = @misfits[stretch.first..stretch.end].any(count => count > max_misfits)
+
+  suspects = @board.anchors_around(stretch)
+  if are_words_at_fault or suspects.is_empty() {
+    @work[stretch].setback = :no_fit
+    return
+  }
+
+  for (line, _) in suspects { @strikes[line] += 1 }
+  (weakest, _) = suspects.min_by(((line, heard)) => (-@strikes[line], heard.confidence))
+    else panic("there's a suspect")
+  @board.withdraw(weakest)
+  @withdrawn.add(weakest)
 }

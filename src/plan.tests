@@ -1,4 +1,5 @@
-import ./board { Span }
+import random
+import ./board { Percent, Span }
 import ./studio { record, work_through }
 
 fn Plan.anchor_lines(self) -> List<Int> {
@@ -82,4 +83,86 @@ test "a stretch is asked for three times if the answers are impossible" {
   )
 
   expect asked == 3 and recording.missed_by(plan).size == 8
+}
+
+test "an anchor is withdrawn when its neighbors can't fit, and the song is mended" {
+  var recording = record("VCVCV")
+  recording.mishear(8, each(1, 3, 13, 15), 70)
+  plan = recording.solve()
+  expect plan.withdrawn.keys() == [8] and recording.missed_by(plan).is_empty()
+}
+
+test "a wrong anchor that the aligner was sure of costs only one right one" {
+  var recording = record("VVVCVCV")
+  recording.mishear(16, 10, 99)
+  plan = recording.solve()
+  expect plan.withdrawn.keys() == [8, 16] and recording.missed_by(plan).is_empty()
+}
+
+// Line 8 is heard too early, so the window after it takes in the first chorus as well as its own.
+fn confused_recording() -> studio.Recording {
+  var recording = record("VCCV")
+
+  // So that the chorus's first line still repeats.
+  recording.song.lines[3] = recording.song.lines[4]
+  recording.song.lines[8] = "A line of its own, and a long one"
+  recording.mishear(8, 2, 70)
+  recording
+}
+
+test "a chorus that was timed from a wrong anchor is thrown away, in either order of answers" {
+  recording = confused_recording()
+  var plan = Plan.new(recording.song)
+  for question in plan.new_questions() { plan.hear(question, recording.answer(question)) }
+  [before, after, _] = plan.new_questions() else panic("three anchors make three stretches")
+
+  if each(true, false) {
+    plan.hear(after, recording.answer(after))
+    expect plan.board.timings[9]?.heard.span == recording.sung[5]
+  }
+
+  plan.hear(before, recording.answer(before))
+  plan.hear(after, recording.answer(after))
+  expect plan.board.timings[1..12].all(slot => slot is none)
+  expect recording.missed_by(recording.solve()).is_empty()
+}
+
+test "a line that isn't sung costs a few anchors, and not the song" {
+  var recording = record("VVVVVVVV")
+  recording.unheard.add(recording.song.lines[14])
+  plan = recording.solve()
+  expect plan.withdrawn.size == max_misfits and recording.missed_by(plan) == [14]
+}
+
+test "a stretch that's refused as a whole is found a line at a time" {
+  recording = record("VCVC")
+  plan = work_through(
+    recording.song,
+    _ => 0,
+    question => {
+      if question.task is :align { :setback(:refused) } else { recording.answer(question) }
+    },
+  )
+  expect recording.missed_by(plan).is_empty() and plan.withdrawn.is_empty()
+}
+
+type Section = verse | chorus | bridge
+type Form = List<Section> where 1 <= it.size <= 10
+
+fn record_form(form: Form) -> studio.Recording {
+  record(form.map(section => section.name[..1].upper_ascii()).join(""))
+}
+
+test "whichever line is misheard, and in whatever order the answers come, the song ends up right" (
+  form: Form,
+  confidence: Percent,
+  seed: u64,
+) {
+  var recording = record_form(form), rng = random.new(seed)
+  size = recording.sung.size
+  line = rng.below(form.size) * 4
+  if form[line / 4] is :verse { recording.mishear(line, rng.below(size), confidence) }
+
+  plan = work_through(recording.song, n => rng.below(n), question => recording.answer(question))
+  expect recording.missed_by(plan).is_empty()
 }

@@ -68,6 +68,15 @@ pub fn Plan.awaits(self, question: Question) -> Bool {
   @work.get(question.stretch) is some(work) and work.awaited.has(question.task)
 }
 
+// If this line was given up on, returns why.
+pub fn Plan.setback_at(self, line: Size) -> Setback? {
+  for stretch, work in @work {
+    if stretch.first <= line < stretch.end and work.awaited.is_empty() { return work.setback }
+  }
+
+  none
+}
+
 // Returns the questions that haven't been handed out yet. Call it first, and after each answer.
 pub fn Plan.new_questions(edit self) -> List<Question> {
   var questions = List<Question>(), earlier = replace(edit @work, Map())

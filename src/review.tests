@@ -1,0 +1,71 @@
+import ./board { Heard }
+import ./plan { Answer }
+import ./studio { record, work_through }
+
+// Lists the lines that are in doubt, as in "3:no_fit".
+fn marks(plan: Plan) -> Text {
+  var marked = List<Text>()
+  for line, slot in doubts(plan) {
+    if slot is some(doubt) { marked.push("{line}:{doubt.name}") }
+  }
+
+  marked.join(" ")
+}
+
+test "a song that went well needs no review, even after a withdrawal" {
+  var recording = record("VCVCV")
+  if each(true, false) { recording.mishear(8, 3, 70) }
+  expect marks(recording.solve()) == ""
+}
+
+test "an untimed line says why, and the anchors beside it are unconfirmed" {
+  var recording = record("VV")
+  recording.unheard.add(recording.song.lines[7])
+  expect marks(recording.solve()) == "6:unconfirmed 7:no_fit"
+}
+
+test "each way of getting no times has its own reason" {
+  (answer, doubt) = each(
+    (Answer.silence, Doubt.out_of_time),
+    (:setback(:no_fit), :no_fit),
+    (:setback(:refused), :refused),
+    (:heard([]), :bad_answer),
+  )
+  expect doubts(work_through(record("VC").song, _ => 0, _ => answer)).all(found => found == doubt)
+}
+
+test "a line needs a confidence of 60" {
+  recording = record("V")
+  (confidence, expected) = each((60, ""), (59, "3:low_confidence"))
+  plan = work_through(
+    recording.song,
+    _ => 0,
+    question => {
+      if question.task is not :align { return recording.answer(question) }
+      :heard([1, 2, 3].map(line => Heard {
+        span: recording.sung[line],
+        confidence: if line == 3 { confidence } else { 90 },
+      }))
+    },
+  )
+  expect marks(plan) == expected
+}
+
+test "a long stretch that couldn't be divided isn't trusted" {
+  expect marks(record("CC").solve()) == ""
+  expect doubts(record("CCC").solve()).all(doubt => doubt == :long_stretch)
+}
+
+test "beside an unconfirmed anchor, a chorus is in doubt and a verse isn't" {
+  recording = record("VCVC")
+  plan = work_through(
+    recording.song,
+    _ => 0,
+    question => {
+      if question.stretch.first == 9 { :silence } else { recording.answer(question) }
+    },
+  )
+  expect marks(plan).starts_with(
+    "4:unconfirmed 5:unconfirmed 6:unconfirmed 7:unconfirmed 8:unconfirmed 9:out_of_time"
+  )
+}

@@ -1,0 +1,115 @@
+// The timed lyrics that are delivered.
+import json { Json }
+import ./album { Album, Ms, Song }
+import ./board { Timing }
+import ./estimate
+import ./plan { Plan }
+import ./review { Doubt }
+
+pub type Source = anchor | aligned | estimated
+pub data TimedLine { text: Text, start_ms: Ms, end_ms: Ms, source: Source, review: Doubt? }
+
+// A run of lines to listen to. Here and in `withdrawn_anchors`, lines are numbered from 1.
+pub data Passage { first_line: Int, last_line: Int, start_ms: Ms, end_ms: Ms, reasons: List<Doubt> }
+
+pub data TimedSong {
+  title: Text,
+  audio: Text,
+  lines: List<TimedLine>,
+  passages_to_review: List<Passage>,
+  withdrawn_anchors: List<Int>,
+}
+
+pub data Sheet { title: Text, songs: List<TimedSong> }
+
+pub Sheet is Json
+
+// The lines have the song's exact text, in order, and their times are in the song and never
+// overlap.
+spec fn is_timing_of(lines: [TimedLine], song: Song) -> Bool {
+  lines.size == song.lines.size and every i, line in lines {
+    line.text == song.lines[i]
+      and line.start_ms < line.end_ms <= song.duration_ms
+      and every later in i + 1..lines.size { line.end_ms <= lines[later].start_ms }
+  }
+}
+
+// A line that isn't marked has just the times that the aligner gave, and was sure of.
+spec fn marks_every_guess(lines: [TimedLine], timings: [Timing?]) -> Bool {
+  every i, line in lines {
+    if line.review is none {
+      timings.get(i) is some(some(timing))
+        and timing.heard.confidence >= 60
+        and line.start_ms == timing.heard.span.start
+        and line.end_ms == timing.heard.span.end
+    }
+  }
+}
+
+fn source_of(slot: Timing?) -> Source {
+  timing = slot else return :estimated
+  if timing.is_anchor { :anchor } else { :aligned }
+}
+
+fn timed_lines(plan: Plan) -> List<TimedLine> {
+  claim is_timing_of(result, plan.board.song)
+  claim marks_every_guess(result, plan.board.timings)
+
+  spans = estimate.all_spans(plan.board)
+  doubts = review.doubts(plan)
+  List.filled_by(spans.size, i => TimedLine {
+    text: plan.board.song.lines[i],
+    start_ms: spans[i].start,
+    end_ms: spans[i].end,
+    source: source_of(plan.board.timings[i]),
+    review: doubts[i],
+  })
+}
+
+fn passages(lines: [TimedLine]) -> List<Passage> {
+  var found = List<Passage>()
+  for index, line in lines {
+    doubt = line.review else continue
+    if edit found.last() is some(passage) and passage.last_line == index {
+      passage.last_line = index + 1
+      passage.end_ms = line.end_ms
+      passage.reasons.push_unique(doubt)
+    } else {
+      found.push(Passage {
+        first_line: index + 1,
+        last_line: index + 1,
+        start_ms: line.start_ms,
+        end_ms: line.end_ms,
+        reasons: [doubt],
+      })
+    }
+  }
+
+  found
+}
+
+fn timed_song(plan: Plan) -> TimedSong {
+  lines = timed_lines(plan)
+  TimedSong {
+    title: plan.board.song.title,
+    audio: plan.board.song.audio,
+    passages_to_review: passages(lines),
+    withdrawn_anchors: plan.withdrawn.map(line => line + 1).sorted(),
+    lines,
+  }
+}
+
+// Makes the sheet from each song's plan, however far that has got.
+pub fn Sheet.new(album: Album, plans: [Plan]) -> Sheet {
+  require plans.size == album.songs.size
+  require every i, plan in plans { plan.board.song == album.songs[i] }
+  claim result.songs.size == album.songs.size
+  claim every i, song in result.songs { is_timing_of(song.lines, album.songs[i]) }
+  claim every i, song in result.songs { marks_every_guess(song.lines, plans[i].board.timings) }
+
+  Sheet { title: album.title, songs: plans.map(plan => timed_song(plan)) }
+}
+
+pub fn Sheet.passage_count(self) -> Int { @songs.sum(song => song.passages_to_review.size) }
+
+pub fn Sheet.to_json(self) -> Text { json.pretty(json.encode(self)) + "\n" }

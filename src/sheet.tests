@@ -1,0 +1,113 @@
+import random
+import ./board { Heard, Span }
+import ./plan { Answer, Question }
+import ./studio { Recording, record, work_through }
+
+fn sheet_of(plan: Plan) -> Sheet {
+  Sheet.new(Album { title: "Harbor", songs: [plan.board.song] }, [plan])
+}
+
+test "the sheet has each line, and a passage for each run of marked lines" {
+  var recording = record("VV")
+  for line in [1, 7] { recording.unheard.add(recording.song.lines[line]) }
+
+  song = sheet_of(recording.solve()).songs[0]
+  expect song.lines[3] == TimedLine {
+    text: "Verse 000, part 3",
+    start_ms: 17_000,
+    end_ms: 20_000,
+    source: :anchor,
+    review: none,
+  }
+
+  expect song.lines[7] == TimedLine {
+    text: "Verse 001, part 3",
+    start_ms: 32_000,
+    end_ms: 42_000,
+    source: :estimated,
+    review: :no_fit,
+  }
+
+  expect song.passages_to_review == [
+    Passage {
+      first_line: 1,
+      last_line: 3,
+      start_ms: 5000,
+      end_ms: 16_000,
+      reasons: [:unconfirmed, :no_fit],
+    },
+    Passage {
+      first_line: 7,
+      last_line: 8,
+      start_ms: 29_000,
+      end_ms: 42_000,
+      reasons: [:unconfirmed, :no_fit],
+    },
+  ]
+  expect song.withdrawn_anchors == [1, 5, 6, 7]
+}
+
+// Half of these answers are right. The others are any of the ways to be wrong.
+fn wild_answer(recording: Recording, question: Question, edit rng: random.Rng) -> Answer {
+  if rng.chance(0.5) { return recording.answer(question) }
+  if rng.chance(0.4) {
+    answers: List<Answer> = [:silence, :setback(:no_fit), :setback(:bad_answer), :setback(:refused)]
+    return answers[rng.below(answers.size)]
+  }
+
+  var heard = List<Heard>(), start = max(question.stretch.window.start + rng.between(-2, 9000), 0)
+  for _ in question.lines(recording.song) {
+    end = start + rng.between(1, 4000)
+    heard.push(Heard { span: Span { start, end }, confidence: rng.between(40, 100) })
+    start = max(end + rng.between(-2, 20), 0)
+  }
+
+  :heard(heard)
+}
+
+test "whatever the aligner answers, the questions come to an end and the rules hold" (seed: u64) {
+  var rng = random.new(seed), order = random.new(seed +% 1)
+  recording = record(List.filled_by(rng.below(9), _ => ["V", "C", "B"][rng.below(3)]).join(""))
+  plan = work_through(
+    recording.song,
+    n => order.below(n),
+    question => wild_answer(recording, question, edit rng),
+  )
+
+  song = sheet_of(plan).songs[0]
+  expect song.lines.map(line => line.text) == recording.song.lines.map(line => Text(line))
+
+  var reached = 0
+  for index, line in song.lines {
+    expect reached <= line.start_ms < line.end_ms <= recording.song.duration_ms
+    reached = line.end_ms
+
+    is_listed =
+      song.passages_to_review.any(passage => passage.first_line <= index + 1 <= passage.last_line)
+    expect is_listed == (line.review is not none)
+    expect is_listed or line.source != :estimated
+  }
+}
+
+test "if lines are misheard and time runs out, an unmarked line is still right" (seed: u64) {
+  var rng = random.new(seed), order = random.new(seed +% 1)
+  var recording =
+    record(List.filled_by(1 + rng.below(9), _ => ["V", "C", "B"][rng.below(3)]).join(""))
+  verse_lines = List
+    .filled_by(recording.sung.size, line => line)
+    .filter(line => recording.song.lines[line].starts_with("Verse"))
+  if rng.choice(verse_lines) is some(line) {
+    recording.mishear(line, rng.below(recording.sung.size), rng.between(50, 100))
+  }
+
+  plan = work_through(
+    recording.song,
+    n => order.below(n),
+    question => {
+      if rng.chance(0.2) { :silence } else { recording.answer(question) }
+    },
+  )
+  for index, line in sheet_of(plan).songs[0].lines {
+    expect line.review is not none or line.start_ms == recording.sung[index].start
+  }
+}

@@ -68,6 +68,8 @@ pub fn Plan.awaits(self, question: Question) -> Bool {
   @work.get(question.stretch) is some(work) and work.awaited.has(question.task)
 }
 
+pub fn Plan.is_finished(self) -> Bool { @work.all((_, work) => work.awaited.is_empty()) }
+
 // If this line was given up on, returns why.
 pub fn Plan.setback_at(self, line: Size) -> Setback? {
   for stretch, work in @work {
@@ -145,6 +147,11 @@ fn Plan.hear_location(edit self, stretch: Stretch, line: Size, answer: Answer) {
 
   // A call that keeps failing mustn't hold up a stretch that can be divided without it.
   if work.silent.has_all(work.awaited) { @pin_sightings(stretch) }
+}
+
+// For when time is up: pins the lines that have been located, without waiting for the others.
+pub fn Plan.stop(edit self) {
+  for stretch in @work.keys() { @pin_sightings(stretch) }
 }
 
 fn Plan.pin_sightings(edit self, stretch: Stretch) {

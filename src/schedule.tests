@@ -1,0 +1,75 @@
+import ./studio { Recording, record }
+
+fn schedule_of(recordings: [Recording]) -> Schedule {
+  Schedule.new(Album { title: "Harbor", songs: recordings.map(recording => recording.song) })
+}
+
+fn Schedule.take_job(edit self, now: MonotonicTime) -> Job {
+  :ask(job) = @next(now) else panic("there's no job")
+  job
+}
+
+test "an earlier song's stretches go before a later song's anchors" {
+  recordings = [record("V"), record("V")]
+  var schedule = schedule_of(recordings)
+  now = Clock.monotonic()
+
+  var songs = List<Size>()
+  while schedule.next(now) is :ask(job) {
+    expect not schedule.is_finished()
+    songs.push(job.song)
+    schedule.report(job, recordings[job.song].answer(job.question), now)
+  }
+
+  expect songs == [0, 0, 1, 1] and schedule.is_finished()
+}
+
+test "a question that gets silence is asked again, after longer and longer waits" {
+  var schedule = schedule_of([record("V")]), now = Clock.monotonic()
+  for delay in [250ms, 500ms, 1s, 2s, 4s, 8s, 10s, 10s] {
+    schedule.report(schedule.take_job(now), :silence, now)
+    expect schedule.next(now) == :wait(delay)
+    now += delay
+  }
+}
+
+test "a retry goes behind other songs' new questions" {
+  var schedule = schedule_of([record("V"), record("V")])
+  now = Clock.monotonic()
+  schedule.report(schedule.take_job(now), :silence, now)
+  expect schedule.take_job(now + 1m).song == 1 and schedule.take_job(now + 1m).song == 0
+}
+
+test "a pause holds back every question, and a shorter one doesn't end it" {
+  var schedule = schedule_of([record("V")])
+  now = Clock.monotonic()
+  schedule.pause(now + 30s)
+  schedule.pause(now + 1s)
+  expect schedule.next(now + 10s) == :wait(20s) and schedule.next(now + 30s) is :ask(_)
+}
+
+test "a question that's been overtaken isn't asked" {
+  recording = record("VV")
+  var schedule = schedule_of([recording])
+  now = Clock.monotonic()
+  while schedule.next(now) is :ask(job) {
+    answer = if job.question.task == :locate(0) {
+      Answer.silence
+    } else {
+      recording.answer(job.question)
+    }
+
+    schedule.report(job, answer, now)
+  }
+
+  expect schedule.is_finished() and schedule.next(now + 1m) == :wait(forever)
+}
+
+test "stopping keeps an anchor whose round wasn't over" {
+  recording = record("VV")
+  var schedule = schedule_of([recording])
+  now = Clock.monotonic()
+  job = schedule.take_job(now)
+  schedule.report(job, recording.answer(job.question), now)
+  expect schedule.stop()[0].board.timings.count(slot => slot is not none) == 1
+}

@@ -1,23 +1,74 @@
 // pin-lyrics ALBUM
 //
-// Times an album's lyrics. So far it only checks the album.
+// Times an album's lyrics through the aligner at ALIGNER_URL, and prints them as JSON.
 import cli
+import client
+import error
 import io
+import settings
 import ./album { Album }
+import ./aligner { Aligner }
+import ./runner
+import ./sheet { Sheet }
 
-// Times an album's lyrics.
-data Options { album: cli.File }
+// Times an album's lyrics through the aligner at ALIGNER_URL.
+data Options {
+  album: cli.File,
+  deadline: TimeLimit = 5m,       // deliver after this long, whatever is left
+  call_timeout: TimeLimit = 20s,  // give each call to the aligner this long
+  jobs: JobCount = 8,             // have at most N calls open at once
+}
 
-Options is cli.Cli { album as "ALBUM" }
+Options is cli.Cli { album as "ALBUM", jobs as "-j --jobs" }
+
+type TimeLimit = Duration where it > 0s, "must be more than 0s"
+type JobCount = Int where it >= 1
+
+table Outcome     | exit_code: u8 {
+  all_trusted     | 0
+  needs_review    | 1
+  could_not_start | 2
+  output_lost     | 3
+}
+
+fn report(outcome: Outcome, message: LogLine) -> u8 {
+  io.report(outcome.exit_code, "pin-lyrics: {message}")
+}
 
 fn read_album(file: cli.File) -> Album { album.parse(io.read(file.path())) }
 
-fn main() -> u8 {
-  options = cli.read<Options>("pin-lyrics") catch e { return cli.report(e) }
-  record = read_album(options.album) catch e {
-    return io.report(2, "pin-lyrics: can't read the album: {e}")
+fn configured_aligner(timeout: Duration) -> Aligner {
+  url = settings.url("ALIGNER_URL") else fail error.other("ALIGNER_URL isn't set")
+  Aligner.new(url, timeout)
+}
+
+fn deliver(sheet: Sheet) -> u8 {
+  io.write_stdout(sheet.to_json()) catch e {
+    return report(:output_lost, "the output was lost: {e}")
   }
 
-  Console.print(record.songs.size.with_noun("song", "songs"))
-  0
+  count = sheet.passage_count()
+  if count == 0 { return Outcome.all_trusted.exit_code }
+  report(:needs_review, "passages that need a human ear: {count}")
+}
+
+fn run(options: Options) -> u8 {
+  due = Clock.monotonic() + options.deadline
+  record = read_album(options.album) catch e {
+    return report(:could_not_start, "can't read the album: {e}")
+  }
+
+  service = configured_aligner(options.call_timeout) catch e {
+    return report(:could_not_start, "{e}")
+  }
+
+  plans = runner.time_album(record, service, options.jobs, due - Clock.monotonic())
+  deliver(Sheet.new(record, plans))
+}
+
+fn main() -> u8 {
+  options = cli.read<Options>("pin-lyrics") catch e { return cli.report(e) }
+
+  // The runner reports failed calls itself, without a line for each retry.
+  with Http = client.new_pool(quiet: true) { run(options) }
 }

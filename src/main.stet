@@ -1,11 +1,12 @@
 // pin-lyrics ALBUM
 //
-// Times an album's lyrics through the aligner at ALIGNER_URL, and prints them as JSON.
+// Times an album's lyrics through the aligner at ALIGNER_URL, and delivers them as JSON.
 import cli
 import client
 import error
 import io
 import settings
+import sockets
 import ./album { Album }
 import ./aligner { Aligner }
 import ./runner
@@ -14,12 +15,13 @@ import ./sheet { Sheet }
 // Times an album's lyrics through the aligner at ALIGNER_URL.
 data Options {
   album: cli.File,
+  out: cli.File?,                 // save the timed lyrics here, and don't print them
   deadline: TimeLimit = 5m,       // deliver after this long, whatever is left
   call_timeout: TimeLimit = 20s,  // give each call to the aligner this long
   jobs: JobCount = 8,             // have at most N calls open at once
 }
 
-Options is cli.Cli { album as "ALBUM", jobs as "-j --jobs" }
+Options is cli.Cli { album as "ALBUM", out as "-o --out", jobs as "-j --jobs" }
 
 type TimeLimit = Duration where it > 0s, "must be more than 0s"
 type JobCount = Int where it >= 1
@@ -28,7 +30,7 @@ table Outcome     | exit_code: u8 {
   all_trusted     | 0
   needs_review    | 1
   could_not_start | 2
-  output_lost     | 3
+  not_delivered   | 3
 }
 
 fn report(outcome: Outcome, message: LogLine) -> u8 {
@@ -42,9 +44,23 @@ fn configured_aligner(timeout: Duration) -> Aligner {
   Aligner.new(url, timeout)
 }
 
-fn deliver(sheet: Sheet) -> u8 {
-  io.write_stdout(sheet.to_json()) catch e {
-    return report(:output_lost, "the output was lost: {e}")
+fn check_output(out: cli.File, album_file: cli.File) {
+  if io.is_same_file(out.path(), album_file.path()) { fail error.other("it's the album") }
+}
+
+fn deliver(sheet: Sheet, out: cli.File?) -> u8 {
+  contents = sheet.to_json()
+  io.save_or_print(out?.path(), add => add(contents)) catch e {
+    // The aligner's work took time, so it's printed rather than thrown away.
+    if out is not none {
+      io.write_stdout(contents) catch _ {
+        return report(:not_delivered, "the output was lost: {e}")
+      }
+
+      return report(:not_delivered, "can't save the lyrics, so they were printed: {e}")
+    }
+
+    return report(:not_delivered, "the output was lost: {e}")
   }
 
   count = sheet.passage_count()
@@ -62,8 +78,24 @@ fn run(options: Options) -> u8 {
     return report(:could_not_start, "{e}")
   }
 
-  plans = runner.time_album(record, service, options.jobs, due - Clock.monotonic())
-  deliver(Sheet.new(record, plans))
+  if options.out is some(out) {
+    check_output(out, options.album) catch e {
+      return report(:could_not_start, "can't use --out: {e}")
+    }
+  }
+
+  // A signal brings the deadline forward.
+  (exit_code, received) = sockets.until_signal([:int, :term, :hup], 5s, () => {
+    plans = runner.time_album(record, service, options.jobs, due - Clock.monotonic())
+    as_cleanup(() => deliver(Sheet.new(record, plans), options.out))
+  })
+
+  // Ending by the signal would hide that the lyrics weren't delivered.
+  if received is some(signal) and exit_code != Outcome.not_delivered.exit_code {
+    Signals.exit_with_signal(signal)
+  }
+
+  exit_code
 }
 
 fn main() -> u8 {

@@ -1,8 +1,8 @@
 // These tests run the real main against a fake aligner, on a simulated network and clock.
 import json
 import server/scenarios {
-  Behavior, CommandResult, FakeResponse, PeerRequest, Peers, peer_address, run_command, set_peer,
-  set_peer_behavior, start_command, wait,
+  Behavior, CommandResult, FakeResponse, PeerRequest, Peers, peer_address, read_file, run_command,
+  set_peer, set_peer_behavior, start_command, wait,
 }
 import ./aligner { Query }
 import ./board { Heard, Span }
@@ -195,7 +195,9 @@ test "whatever fails, a sound sheet comes on time, unless the machine itself fai
     match result.exit_code {
       2 => expect result.stderr.contains("can't read the album")
       3 => expect result.stderr.contains("the output was lost")
-      137 | 143 => {}  // The simulation killed it.
+      137 => {}  // The simulation killed it.
+      // SIGTERM may come before the album has been read, when there's nothing to deliver.
+      143 => if not Peers.calls.is_empty() { _ = checked_songs(result.stdout) }
       else => {
         expect result.exit_code <= 1 and took < 61s
         _ = checked_songs(result.stdout)
@@ -230,5 +232,46 @@ test "a bad album, option or setting is refused before any call" {
     }
 
     expect Peers.calls.is_empty()
+  })
+}
+
+test "--out saves the sheet, and never over the album" {
+  with_album(() => {
+    expect run_command("album.json -o timed.json") == CommandResult {}
+    _ = checked_songs(read_file("timed.json") else "")
+
+    before = read_file("album.json")
+    expect run_command("album.json -o ./album.json")
+      == CommandResult { exit_code: 2, stderr: "pin-lyrics: can't use --out: it's the album\n" }
+    expect read_file("album.json") == before
+  })
+}
+
+test "a sheet that can't be saved is printed" {
+  with_album(() => {
+    result = run_command("album.json -o missing/timed.json")
+    expect result.exit_code == 3 and result.stderr.contains("so they were printed")
+    _ = checked_songs(result.stdout)
+  })
+}
+
+test "Ctrl-C delivers what's been found so far" {
+  with_album(() => {
+    process = start_command("album.json --jobs 1 -o timed.json")
+    wait(15s)
+    process.signal(:int)
+    expect process.wait_for_exit(1s) == 130
+
+    songs = checked_songs(read_file("timed.json") else "")
+    expect songs.map(song => song.passages_to_review.size) == [0, 1, 0]
+  })
+}
+
+test "a failure to deliver isn't hidden by the signal that asked for it" {
+  with_album(() => {
+    process = start_command("album.json -o missing/timed.json")
+    wait(1s)
+    process.signal(:term)
+    expect process.wait_for_exit(1s) == 3
   })
 }

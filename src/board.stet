@@ -79,6 +79,15 @@ pub type Board {
     }
   }
 
+  // The same without `stands`, so that a slip there can't leave a timing with no anchor behind it.
+  claim every slot in @timings {
+    if slot is some(timing) {
+      every edge in [timing.found_in.first - 1, timing.found_in.end] {
+        if 0 <= edge < @timings.size { @timings[edge] is some(anchor) and anchor.is_anchor }
+      }
+    }
+  }
+
   // **No anchor repeats** in the stretch where it was found. A first anchor's is the whole song.
   claim every i, slot in @timings {
     if slot is some(timing) and timing.is_anchor {

@@ -20,3 +20,23 @@
 5. A guess is never passed off as a timing: each line that the aligner didn't time, or wasn't sure
    of, is marked for a human ear.
 6. The lyrics are delivered at the deadline, whatever the aligner does.
+
+## Other rules
+- A song needs at least a millisecond for each line, or the album is refused. It may have no lines.
+- A line isn't tried as an anchor if it has no letters or digits, or if another line in its stretch
+  contains it.
+- Where sightings contradict each other, those with the most confidence in total become anchors. The
+  others were never anchors, so they aren't listed as withdrawn.
+- When a stretch doesn't fit, the anchor that's withdrawn is the one that's been beside more misfits,
+  then the less confident one, then the earlier one.
+- One line costs at most three anchors. After that, or if the stretch is refused or gets three
+  impossible answers, its lines are looked for one at a time. Only then can a withdrawn line become
+  an anchor again.
+- A timeout, a lost connection, a 408, 429 or 5xx, or a body that isn't JSON is retried until the
+  deadline, after waits that grow from 250 ms to 10 s. Retry-After pauses all calls. Each kind of
+  trouble is mentioned once on standard error.
+- Earlier songs go first, so a short deadline leaves whole songs. Retries go behind new questions.
+- Untimed lines share the gap between their timed neighbors evenly.
+- At the deadline the calls stop, and the lyrics are then written, which takes a moment more.
+- `--out` can't be the album. If it can't be saved, the lyrics are printed, and the exit code is 3.
+- After a signal, the program delivers and then ends by that signal, unless the delivery failed.

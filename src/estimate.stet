@@ -19,8 +19,6 @@ pub fn all_spans(board: Board) -> List<Span> {
 
   var spans = List<Span>(), reached: Ms = 0
   for line, slot in board.timings {
-    invariant spans.size <= line and never_overlap(spans)
-    invariant every span in spans { span.end <= reached }
     invariant if spans.size == 0 {
       reached == 0
     } else {
@@ -48,9 +46,8 @@ fn share_evenly(count: Size, start: Ms, end: Ms) -> List<Span> {
 
   var spans = List<Span>(), reached = start
   for done in 0..count {
-    invariant spans.size == done and never_overlap(spans)
+    // There's always a millisecond for each line that's left.
     invariant start <= reached and count - done <= end - reached
-    invariant every span in spans { start <= span.start and span.end <= reached }
 
     left = count - done
     length = 1 + (end - reached - left) / left

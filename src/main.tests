@@ -275,3 +275,11 @@ test "a failure to deliver isn't hidden by the signal that asked for it" {
     expect process.wait_for_exit(1s) == 3
   })
 }
+
+test "a reader that goes away isn't taken for a delivery" {
+  with_album(() => {
+    process = start_command("album.json")
+    process.close_output()
+    expect process.wait_for_exit(1m) == 3
+  })
+}

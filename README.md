@@ -51,7 +51,11 @@ found so far.
 | `refused` | Estimated: the call was refused, as for an unknown recording or a wrong token. |
 | `low_confidence` | The aligner's confidence was under 60. |
 | `long_stretch` | It was aligned among more than 8 lines, with no anchor to divide them. |
-| `unconfirmed` | It's an anchor beside an untimed or unsure line, or a repeated line that depends on such an anchor. |
+| `unconfirmed` | It may have been heard in the wrong place, and its neighbors can't vouch for it. See below. |
+
+A line is *mistakable* if it repeats, or was sought alone, as an anchor is. It's `unconfirmed` if only
+mistakable lines lie between it and a line with another reason. So is a repeated line that depends on
+an anchor that's marked.
 
 ## The aligner's API
 

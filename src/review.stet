@@ -22,42 +22,43 @@ table why_untimed(setback: Setback?) -> Doubt {
   some(:refused)    => :refused
 }
 
-fn is_sure(slot: Timing?) -> Bool {
-  slot is some(timing) and timing.heard.confidence >= min_confidence
+// The doubt that a line raises by itself, whatever is around it.
+fn own_doubt(plan: Plan, line: Size) -> Doubt? {
+  timing = plan.board.timings[line] else return why_untimed(plan.setback_at(line))
+  if timing.heard.confidence < min_confidence { return :low_confidence }
+  if not timing.is_anchor and timing.found_in.size() > max_short_lines { return :long_stretch }
+  none
 }
 
-// A wrong anchor only shows itself when its neighbors don't fit, so it's in doubt until they have.
-fn is_unconfirmed_anchor(board: Board, line: Size) -> Bool {
-  board.timings[line] is some(timing)
-    and timing.is_anchor
-    and [line - 1, line + 1].any(
-      beside => board.timings.get(beside) is some(slot) and not is_sure(slot)
-    )
+fn was_sought_alone(slot: Timing?) -> Bool {
+  slot is some(timing) and (timing.is_anchor or timing.found_in.size() == 1)
 }
 
-// What would be left if every unconfirmed anchor turned out to be wrong.
-fn without_unconfirmed_anchors(board: Board) -> Board {
+// A line that was sought alone, or that repeats, may have been heard in the wrong place. That only
+// shows when its neighbors don't fit, and they may be just as wrong. So doubt passes along such
+// lines, until it meets a distinctive one that was aligned along with others.
+fn spread_doubt(edit found: List<Doubt?>, is_mistakable: [Bool]) {
+  for line in 1..found.size {
+    if found[line] is none and is_mistakable[line] and found[line - 1] is not none {
+      found[line] = :unconfirmed
+    }
+  }
+
+  for line in reverse 0..found.size - 1 {
+    if found[line] is none and is_mistakable[line] and found[line + 1] is not none {
+      found[line] = :unconfirmed
+    }
+  }
+}
+
+// What would be left if every anchor that's in doubt turned out to be wrong.
+fn without_doubted_anchors(board: Board, found: [Doubt?]) -> Board {
   var rest = board
-  for line in 0..board.timings.size {
-    if is_unconfirmed_anchor(board, line) { rest.withdraw(line) }
+  for line, slot in board.timings {
+    if slot is some(timing) and timing.is_anchor and found[line] is not none { rest.withdraw(line) }
   }
 
   rest
-}
-
-fn doubt_about(plan: Plan, confirmed: Board, line: Size) -> Doubt? {
-  board = plan.board
-  timing = board.timings[line] else return why_untimed(plan.setback_at(line))
-  if not is_sure(timing) { return :low_confidence }
-  if not timing.is_anchor and timing.found_in.size() > max_short_lines { return :long_stretch }
-  if is_unconfirmed_anchor(board, line) { return :unconfirmed }
-
-  // If its window is wrong, a repeated line may have been heard in another chorus.
-  if confirmed.timings[line] is none and board.repeats_in(line, 0, board.timings.size) {
-    return :unconfirmed
-  }
-
-  none
 }
 
 // Returns the reason to listen to each line, or none for a line that can be trusted.
@@ -69,8 +70,22 @@ pub fn doubts(plan: Plan) -> List<Doubt?> {
     }
   }
 
-  confirmed = without_unconfirmed_anchors(plan.board)
-  var found = List<Doubt?>()
-  for line in 0..plan.board.timings.size { found.push(doubt_about(plan, confirmed, line)) }
+  board = plan.board
+  size = board.timings.size
+  repeats = List.filled_by(size, line => board.repeats_in(line, 0, size))
+  is_mistakable =
+    List.filled_by(size, line => repeats[line] or was_sought_alone(board.timings[line]))
+
+  var found = List.filled_by(size, line => own_doubt(plan, line))
+  spread_doubt(edit found, is_mistakable)
+
+  // If its window is wrong, a repeated line may have been heard in another chorus.
+  confirmed = without_doubted_anchors(board, found)
+  for line in 0..size {
+    if found[line] is none and repeats[line] and confirmed.timings[line] is none {
+      found[line] = :unconfirmed
+    }
+  }
+
   found
 }

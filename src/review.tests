@@ -69,3 +69,19 @@ test "beside an unconfirmed anchor, a chorus is in doubt and a verse isn't" {
     "4:unconfirmed 5:unconfirmed 6:unconfirmed 7:unconfirmed 8:unconfirmed 9:out_of_time"
   )
 }
+
+// Lines 11 and 12 are heard two sections early, and the lines before them are squeezed in. The
+// last seven lines then fit, but not where they're sung.
+test "a wrong anchor doesn't confirm the wrong anchor beside it" {
+  var recording = record("VCVCC")
+  recording.on_misfit = :squeezes_all
+  recording.song.lines[11] = "The last line of the verse, and the longest"
+  recording.change_a_word(12)
+  recording.mishear(11, 3, 80)
+  recording.mishear(12, 4, 80)
+
+  plan = recording.solve()
+  expect recording.missed_by(plan).last() == 19
+  expect doubts(plan)[10] == :low_confidence
+  expect doubts(plan)[11..].all(doubt => doubt == :unconfirmed)
+}

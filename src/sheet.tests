@@ -1,13 +1,13 @@
 import random
 import ./board { Heard, Span }
 import ./plan { Answer, Question }
-import ./studio { Recording, record, work_through }
+import ./studio { Misfit, Recording, record, work_through }
 
 fn sheet_of(plan: Plan) -> Sheet {
   Sheet.new(Album { title: "Harbor", songs: [plan.board.song] }, [plan])
 }
 
-test "the sheet has each line, and a passage for each run of marked lines" {
+test "the sheet has each line, and lines that were found one at a time share their doubts" {
   var recording = record("VV")
   for line in [1, 7] { recording.unheard.add(recording.song.lines[line]) }
 
@@ -17,7 +17,7 @@ test "the sheet has each line, and a passage for each run of marked lines" {
     start_ms: 17_000,
     end_ms: 20_000,
     source: :anchor,
-    review: none,
+    review: :unconfirmed,
   }
 
   expect song.lines[7] == TimedLine {
@@ -31,20 +31,37 @@ test "the sheet has each line, and a passage for each run of marked lines" {
   expect song.passages_to_review == [
     Passage {
       first_line: 1,
-      last_line: 3,
-      start_ms: 5000,
-      end_ms: 16_000,
-      reasons: [:unconfirmed, :no_fit],
-    },
-    Passage {
-      first_line: 7,
       last_line: 8,
-      start_ms: 29_000,
+      start_ms: 5000,
       end_ms: 42_000,
       reasons: [:unconfirmed, :no_fit],
     },
   ]
   expect song.withdrawn_anchors == [1, 5, 6, 7]
+}
+
+test "there's a passage for each run of marked lines" {
+  recording = record("VVV")
+  plan = work_through(
+    recording.song,
+    _ => 0,
+    question => if question.stretch.first is 1 | 9 { :silence } else { recording.answer(question) },
+  )
+
+  song = sheet_of(plan).songs[0]
+  expect song.lines[5] == TimedLine {
+    text: "Verse 001, part 1",
+    start_ms: 25_000,
+    end_ms: 28_000,
+    source: :aligned,
+    review: none,
+  }
+
+  reasons: List<Doubt> = [:unconfirmed, :out_of_time]
+  expect song.passages_to_review == [
+    Passage { first_line: 1, last_line: 5, start_ms: 5000, end_ms: 24_000, reasons },
+    Passage { first_line: 9, last_line: 12, start_ms: 37_000, end_ms: 58_000, reasons },
+  ]
 }
 
 // Half of these answers are right. The others are any of the ways to be wrong.
@@ -109,5 +126,41 @@ test "if lines are misheard and time runs out, an unmarked line is still right" 
   )
   for index, line in sheet_of(plan).songs[0].lines {
     expect line.review is not none or line.start_ms == recording.sung[index].start
+  }
+}
+
+// Up to three pairs of lines side by side are misheard side by side, so that they agree.
+fn treacherous_recording(edit rng: random.Rng) -> Recording {
+  var recording =
+    record(List.filled_by(2 + rng.below(8), _ => ["V", "C", "C", "B"][rng.below(4)]).join(""))
+  size = recording.sung.size
+  recording.on_misfit = Misfit.all[rng.below(3)]
+  recording.takes_last_place = rng.chance(0.5)
+
+  for _ in 0..rng.below(4) {
+    line = rng.below(size - 1)
+    place = (line + 4 * rng.between(-2, 2) + rng.between(-1, 1)).clamp(0, size - 2)
+    for i in 0..2 { recording.mishear(line + i, place + i, rng.between(60, 100)) }
+  }
+
+  recording
+}
+
+test "with wrong anchors side by side and squeezed lines, an unmarked line is right" (seed: u64) {
+  var rng = random.new(seed), order = random.new(seed +% 1)
+  for _ in 0..20 {
+    recording = treacherous_recording(edit rng)
+    chance_of_silence = [0.0, 0.2][rng.below(2)]
+    var plan = work_through(
+      recording.song,
+      n => order.below(n),
+      question => if rng.chance(chance_of_silence) { :silence } else { recording.answer(question) },
+    )
+    plan.stop()
+
+    for index, line in sheet_of(plan).songs[0].lines {
+      expect line.review is not none
+        or Span { start: line.start_ms, end: line.end_ms } == recording.sung[index]
+    }
   }
 }

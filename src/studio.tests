@@ -12,7 +12,16 @@ pub data Recording {
 
   // Lines that are on the sheet, but that the aligner can't find.
   unheard: Set<Text> = Set(),
+
+  // For a line with a word changed, the line that the aligner can't tell it from.
+  originals: Map<Text, Text> = Map(),
+
+  on_misfit: Misfit = :says_so,
+  takes_last_place: Bool = false,
 }
+
+// What the aligner does with lines that don't fit. It gives a squeezed line a low confidence.
+pub type Misfit = says_so | squeezes_all | squeezes_the_rest
 
 // Each letter of the form is a section of four lines. "C" is the chorus, "B" the bridge, and each
 // "V" a new verse. After an intro of 5 s, a line begins every 4 s and lasts for 3 s.
@@ -38,25 +47,70 @@ pub fn Recording.mishear(edit self, line: Size, place: Size, confidence: Percent
   @decoys[@song.lines[line]] = Heard { span: @sung[place], confidence }
 }
 
+// Changes a word of a chorus's line, so that it no longer repeats but still sounds like the others.
+pub fn Recording.change_a_word(edit self, line: Size) {
+  original = Text(@song.lines[line])
+  changed = original.replace("part", "piece {line}")
+  @originals[changed] = original
+  @song.lines[line] = changed
+}
+
+fn Recording.sound_of(self, line: Str) -> Text { @originals.get(line) else Text(line) }
+
 fn is_inside(span: Span, window: Span) -> Bool {
   window.start <= span.start and span.end <= window.end
 }
 
-// Takes the first place where each line is sung, so it confuses choruses if the window lets it.
+// Takes the first place where each line is sung, or the last, so it confuses choruses if the window
+// lets it. It stops at a line that it can't find.
+fn Recording.follow(self, lines: [Text], window: Span) -> List<Heard> {
+  var heard = List<Heard>()
+  for step in 0..@sung.size {
+    if heard.size == lines.size { break }
+    (place, wanted) = if @takes_last_place {
+      (@sung.size - 1 - step, lines[lines.size - 1 - heard.size])
+    } else {
+      (step, lines[heard.size])
+    }
+
+    if is_inside(@sung[place], window)
+        and @sound_of(@song.lines[place]) == @sound_of(wanted)
+        and not @unheard.has(wanted) {
+      heard.push(Heard { span: @sung[place], confidence: 90 })
+    }
+  }
+
+  heard.sorted_by(line => line.span.start)
+}
+
+fn squeezed(count: Size, start: Int, end: Int) -> List<Heard>? {
+  length = (end - start) / count
+  if length == 0 { return none }
+  List.filled_by(count, i => Heard {
+    span: Span { start: start + i * length, end: start + (i + 1) * length },
+    confidence: 30,
+  })
+}
+
 pub fn Recording.listen(self, lines: [Text], window: Span) -> List<Heard>? {
   if lines is [only] and @decoys.get(only) is some(decoy) and is_inside(decoy.span, window) {
     return [decoy]
   }
 
-  var heard = List<Heard>()
-  for place, span in @sung {
-    wanted = lines.get(heard.size) else break
-    if is_inside(span, window) and @song.lines[place] == wanted and not @unheard.has(wanted) {
-      heard.push(Heard { span, confidence: 90 })
+  heard = @follow(lines, window)
+  missing = lines.size - heard.size
+  if missing == 0 { return heard }
+
+  match @on_misfit {
+    :says_so => none
+    :squeezes_all => squeezed(lines.size, window.start, window.end)
+    :squeezes_the_rest if @takes_last_place => {
+      (try squeezed(missing, window.start, heard.first()?.span.start else window.end)) + heard
+    }
+    :squeezes_the_rest => {
+      heard + (try squeezed(missing, heard.last()?.span.end else window.start, window.end))
     }
   }
-
-  if heard.size == lines.size { heard } else { none }
 }
 
 pub fn Recording.answer(self, question: Question) -> Answer {

@@ -2,6 +2,7 @@
 import json { Json }
 import ./board { Board, Timing }
 import ./plan { Plan, Setback, max_short_lines, min_confidence }
+import ./words
 
 // README.md explains each of these.
 pub type Doubt =
@@ -34,9 +35,9 @@ fn was_sought_alone(slot: Timing?) -> Bool {
   slot is some(timing) and (timing.is_anchor or timing.found_in.size() == 1)
 }
 
-// A line that was sought alone, or that repeats, may have been heard in the wrong place. That only
-// shows when its neighbors don't fit, and they may be just as wrong. So doubt passes along such
-// lines, until it meets a distinctive one that was aligned along with others.
+// A line that was sought alone, or that has a twin, may have been heard in the wrong place. That
+// only shows when its neighbors don't fit, and they may be just as wrong. So doubt passes along
+// such lines, until it meets a distinctive one that was aligned along with others.
 fn spread_doubt(edit found: List<Doubt?>, is_mistakable: [Bool]) {
   for line in 1..found.size {
     if found[line] is none and is_mistakable[line] and found[line - 1] is not none {
@@ -72,17 +73,18 @@ pub fn doubts(plan: Plan) -> List<Doubt?> {
 
   board = plan.board
   size = board.timings.size
-  repeats = List.filled_by(size, line => board.repeats_in(line, 0, size))
+  nearly_repeats = words.near_repeats(board.keys)
+  has_twin = List.filled_by(size, line => nearly_repeats[line] or board.repeats_in(line, 0, size))
   is_mistakable =
-    List.filled_by(size, line => repeats[line] or was_sought_alone(board.timings[line]))
+    List.filled_by(size, line => has_twin[line] or was_sought_alone(board.timings[line]))
 
   var found = List.filled_by(size, line => own_doubt(plan, line))
   spread_doubt(edit found, is_mistakable)
 
-  // If its window is wrong, a repeated line may have been heard in another chorus.
+  // If its window is wrong, a line with a twin may have been heard in another chorus.
   confirmed = without_doubted_anchors(board, found)
   for line in 0..size {
-    if found[line] is none and repeats[line] and confirmed.timings[line] is none {
+    if found[line] is none and has_twin[line] and confirmed.timings[line] is none {
       found[line] = :unconfirmed
     }
   }

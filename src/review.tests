@@ -85,3 +85,26 @@ test "a wrong anchor doesn't confirm the wrong anchor beside it" {
   expect doubts(plan)[10] == :low_confidence
   expect doubts(plan)[11..].all(doubt => doubt == :unconfirmed)
 }
+
+test "a chorus's line with a word changed doesn't vouch for the lines after it" {
+  var recording = record("VCVCC")
+  recording.on_misfit = :squeezes_all
+  recording.song.lines[11] = "The last line of the verse, and the longest"
+  recording.song.lines[13] = "Chorus, part 1, oh"
+  recording.originals["Chorus, part 1, oh"] = "Chorus, part 1"
+  recording.mishear(11, 3, 80)
+
+  // Line 13 is only ever found along with others.
+  plan = work_through(
+    recording.song,
+    _ => 0,
+    question => if question.task == :locate(13) {
+      :setback(:no_fit)
+    } else {
+      recording.answer(question)
+    },
+  )
+  expect plan.board.timings[13] is some(timing) and not timing.is_anchor
+  expect recording.missed_by(plan).last_items(7) == [13, 14, 15, 16, 17, 18, 19]
+  expect doubts(plan)[11..].all(doubt => doubt == :unconfirmed)
+}

@@ -13,7 +13,7 @@ test "the sheet has each line, and lines that were found one at a time share the
 
   song = sheet_of(recording.solve()).songs[0]
   expect song.lines[3] == TimedLine {
-    text: "Verse 000, part 3",
+    text: "Verse 003, la la la la 003",
     start_ms: 17_000,
     end_ms: 20_000,
     source: :anchor,
@@ -21,7 +21,7 @@ test "the sheet has each line, and lines that were found one at a time share the
   }
 
   expect song.lines[7] == TimedLine {
-    text: "Verse 001, part 3",
+    text: "Verse 007, la la la la 007",
     start_ms: 32_000,
     end_ms: 42_000,
     source: :estimated,
@@ -50,7 +50,7 @@ test "there's a passage for each run of marked lines" {
 
   song = sheet_of(plan).songs[0]
   expect song.lines[5] == TimedLine {
-    text: "Verse 001, part 1",
+    text: "Verse 005, la la la la 005",
     start_ms: 25_000,
     end_ms: 28_000,
     source: :aligned,
@@ -129,13 +129,20 @@ test "if lines are misheard and time runs out, an unmarked line is still right" 
   }
 }
 
-// Up to three pairs of lines side by side are misheard side by side, so that they agree.
+// Some chorus lines have a word changed. Up to three pairs of lines side by side are misheard side
+// by side, so that they agree.
 fn treacherous_recording(edit rng: random.Rng) -> Recording {
   var recording =
     record(List.filled_by(2 + rng.below(8), _ => ["V", "C", "C", "B"][rng.below(4)]).join(""))
   size = recording.sung.size
   recording.on_misfit = Misfit.all[rng.below(3)]
   recording.takes_last_place = rng.chance(0.5)
+
+  for line in 0..size {
+    if recording.song.lines[line].starts_with("Chorus") and rng.chance(0.15) {
+      recording.change_a_word(line)
+    }
+  }
 
   for _ in 0..rng.below(4) {
     line = rng.below(size - 1)
@@ -146,7 +153,7 @@ fn treacherous_recording(edit rng: random.Rng) -> Recording {
   recording
 }
 
-test "with wrong anchors side by side and squeezed lines, an unmarked line is right" (seed: u64) {
+test "whatever is misheard, reworded or squeezed in, an unmarked line is right" (seed: u64) {
   var rng = random.new(seed), order = random.new(seed +% 1)
   for _ in 0..20 {
     recording = treacherous_recording(edit rng)

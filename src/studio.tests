@@ -27,13 +27,14 @@ pub type Misfit = says_so | squeezes_all | squeezes_the_rest
 // "V" a new verse. After an intro of 5 s, a line begins every 4 s and lasts for 3 s.
 pub fn record(form: Str) -> Recording {
   var lines = List<Line>(), sung = List<Span>()
-  for section, kind in form.bytes {
+  for kind in form.bytes {
     for part in 0..4 {
+      number = lines.size.zero_pad(3)
       sung.push(Span { start: 5000 + lines.size * 4000, end: 8000 + lines.size * 4000 })
       lines.push(match kind {
         'C' => "Chorus, part {part}"
         'B' => "Bridge, part {part}"
-        else => "Verse {section.zero_pad(3)}, part {part}"
+        else => "Verse {number}, la la la la {number}"
       })
     }
   }

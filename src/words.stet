@@ -19,3 +19,27 @@ test key {
   "海へ、行こう。"     => "海へ行こう"
   "♪ …"                => ""
 }
+
+// For each item, returns the most bytes that another one begins with too.
+fn longest_shared_starts(items: [List<u8>]) -> List<Size> {
+  var longest = List<Size>.filled(items.size, 0)
+
+  // In sorted order, an item has the most in common with one of its two neighbors.
+  order = List.filled_by(items.size, i => i).sorted_by(i => items[i][..])
+  for place in 1..order.size {
+    (a, b) = (order[place - 1], order[place])
+    shared = items[a].common_prefix(items[b]).size
+    longest[a] = max(longest[a], shared)
+    longest[b] = shared
+  }
+
+  longest
+}
+
+// For each key, returns whether at least half of it is how other keys begin and end. That's true of
+// a chorus's line with one word changed, and doesn't rely on a language having spaces.
+pub fn near_repeats(keys: [Text]) -> List<Bool> {
+  starts = longest_shared_starts(keys.map(sung => copy sung.bytes))
+  ends = longest_shared_starts(keys.map(sung => sung.bytes.reversed()))
+  List.filled_by(keys.size, i => 2 * (starts[i] + ends[i]) >= keys[i].size)
+}

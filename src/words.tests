@@ -1,0 +1,44 @@
+fn near_repeats_among(lines: [Str]) -> List<Bool> { near_repeats(lines.map(line => key(line))) }
+
+test "a line with a word changed, added or dropped nearly repeats, and so does the original" {
+  changed = each(
+    "Here's a lamp still burning",
+    "There's a candle still burning",
+    "There's a lamp still glowing",
+    "Oh, there's a lamp still burning",
+    "There's a lamp burning",
+  )
+  expect near_repeats_among(["There's a lamp still burning", "Nobody will call", changed])
+    == [true, false, true]
+}
+
+test "a language needn't have spaces" {
+  expect near_repeats_among(["明日は海へ行こう", "星が降る夜に", "明日は山へ行こう"])
+    == [true, false, true]
+}
+
+test "half is enough, and less isn't" {
+  expect near_repeats_among(["abcdef", "abwxyf", "aklmnof"]) == [true, true, false]
+  expect near_repeats_among(["abcdefg", "abwxyzg"]) == [false, false]
+  expect near_repeats_among(["alone"]) == [false] and near_repeats_among([]).is_empty()
+}
+
+type Letter = a | b | c
+
+test "the keys that nearly repeat are those that comparing every pair finds" (
+  spellings: List<List<Letter>>,
+) {
+  keys = spellings.map(letters => letters.map(letter => letter.name).join(""))
+  for i, is_near in near_repeats(keys) {
+    var start = 0, end = 0
+    for j, other in keys {
+      if j == i { continue }
+      for size in 0..=keys[i].size {
+        if other.starts_with(keys[i].first_bytes(size)) { start = max(start, size) }
+        if other.ends_with(keys[i].last_bytes(size)) { end = max(end, size) }
+      }
+    }
+
+    expect is_near == (2 * (start + end) >= keys[i].size)
+  }
+}

@@ -1,21 +1,13 @@
 // Chooses which lines to look for, and which of those that were found to believe. These are only
 // proposals: the board has the last word.
 import ./board { Board, Heard, Stretch, leaves_room }
+import ./words
 
 pub data Sighting { line: Size, heard: Heard }
 
-// Whether nothing else in the stretch could be mistaken for this line. "Hold on" isn't distinctive
-// beside "Hold on to me", though it doesn't repeat.
-fn is_distinctive(board: Board, stretch: Stretch, line: Size) -> Bool {
-  for other in stretch.first..stretch.end {
-    if other != line and board.keys[other].contains(board.keys[line]) { return false }
-  }
-
-  not board.keys[line].is_empty()
-}
-
 // Returns the longest distinctive line of every `spacing` lines, leaving out those in
-// `passed_over`.
+// `passed_over`. A line is distinctive if nothing else in the stretch could be mistaken for it.
+// "Hold on" isn't distinctive beside "Hold on to me", though it doesn't repeat.
 pub fn candidates(
   board: Board,
   stretch: Stretch,
@@ -27,11 +19,14 @@ pub fn candidates(
   var lines = List<Size>()
   for line in stretch.first..stretch.end { lines.push(line) }
 
+  is_contained = words.contained(board.keys[stretch.first..stretch.end])
   var chosen = List<Size>()
   for group in lines.chunks(spacing) {
     longest_first = group.sorted_by(line => -board.keys[line].size)
     if longest_first.first_where(
-      line => not passed_over.has(line) and is_distinctive(board, stretch, line)
+      line => not passed_over.has(line)
+        and not is_contained[line - stretch.first]
+        and not board.keys[line].is_empty()
     ) is some(line) {
       chosen.push(line)
     }

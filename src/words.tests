@@ -25,10 +25,14 @@ test "half is enough, and less isn't" {
 
 type Letter = a | b | c
 
+fn keys_of(spellings: [List<Letter>]) -> List<Text> {
+  spellings.map(letters => letters.map(letter => letter.name).join(""))
+}
+
 test "the keys that nearly repeat are those that comparing every pair finds" (
   spellings: List<List<Letter>>,
 ) {
-  keys = spellings.map(letters => letters.map(letter => letter.name).join(""))
+  keys = keys_of(spellings)
   for i, is_near in near_repeats(keys) {
     var start = 0, end = 0
     for j, other in keys {
@@ -40,5 +44,14 @@ test "the keys that nearly repeat are those that comparing every pair finds" (
     }
 
     expect is_near == (2 * (start + end) >= keys[i].size)
+  }
+}
+
+test "the keys that are contained in another are those that comparing every pair finds" (
+  spellings: List<List<Letter>>,
+) {
+  keys = keys_of(spellings)
+  for i, is_contained in contained(keys) {
+    expect is_contained == (keys.count(other => other.contains(keys[i])) > 1)
   }
 }

@@ -270,27 +270,65 @@ pub fn Board.withdraw(edit self, anchor: Size) {
     }
   }
 
-  @timings[anchor] = none
-  while find_orphan(@timings, @song.duration_ms) is some(orphan) {
+  @withdraw_all([anchor])
+}
+
+// The same for several anchors at once.
+pub fn Board.withdraw_all(edit self, anchors: [Size]) {
+  require anchors.all(anchor => anchor < @timings.size)
+  claim @song == old @song
+  claim every i in 0..@timings.size {
+    if not anchors.has(i)
+        and (old @timings)[i] is some(timing)
+        and stands(timing.found_in, @timings, @song.duration_ms) {
+      @timings[i] == timing
+    } else {
+      @timings[i] is none
+    }
+  }
+
+  for done, anchor in anchors {
     invariant @song == old @song and @keys == old @keys and @timings.size == (old @timings).size
-    invariant @timings[anchor] is none
     invariant every i in 0..@timings.size {
-      @timings[i] is none or @timings[i] == (old @timings)[i]
+      if anchors[..done].has(i) { @timings[i] is none } else { @timings[i] == (old @timings)[i] }
     }
 
-    invariant every i in 0..@timings.size {
-      if i != anchor and @timings[i] is none and (old @timings)[i] is some(timing) {
-        not stands(timing.found_in, @timings, @song.duration_ms)
-      }
-    }
+    @timings[anchor] = none
+  }
 
-    @timings[orphan] = none
+  discard_orphans(edit @timings, @song.duration_ms)
+}
+
+// Whether the line was timed next to an anchor that's gone.
+fn is_orphan(slot: Timing?, timings: [Timing?], duration: Ms) -> Bool {
+  slot is some(timing) and not stands(timing.found_in, timings, duration)
+}
+
+// Whether `after` is `before` with nothing but orphans taken away.
+spec fn lost_only_orphans(before: [Timing?], after: [Timing?], duration: Ms) -> Bool {
+  after.size == before.size and every i in 0..after.size {
+    after[i] == before[i] or (after[i] is none and is_orphan(before[i], after, duration))
   }
 }
 
-// Finds a line that was timed next to an anchor that's gone.
-fn find_orphan(timings: [Timing?], duration: Ms) -> Size? {
-  timings.find_where(
-    slot => slot is some(timing) and not stands(timing.found_in, timings, duration)
-  )
+// One pass in each direction follows a whole chain of dependents.
+fn discard_orphans(edit timings: [Timing?], duration: Ms) {
+  claim lost_only_orphans(old timings, timings, duration)
+  claim every slot in timings { not is_orphan(slot, timings, duration) }
+
+  while timings.any(slot => is_orphan(slot, timings, duration)) {
+    invariant lost_only_orphans(old timings, timings, duration)
+
+    for line in 0..timings.size {
+      invariant lost_only_orphans(old timings, timings, duration)
+
+      if is_orphan(timings[line], timings, duration) { timings[line] = none }
+    }
+
+    for line in reverse 0..timings.size {
+      invariant lost_only_orphans(old timings, timings, duration)
+
+      if is_orphan(timings[line], timings, duration) { timings[line] = none }
+    }
+  }
 }

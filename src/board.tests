@@ -99,6 +99,12 @@ test "withdrawing an anchor discards what depended on it, and nothing else" {
   expect left_without(5) == [0, 1, 7, 8]
 }
 
+test "several anchors can be withdrawn at once" {
+  var board = full_board()
+  board.withdraw_all([3, 7])
+  expect board.timed_lines() == [0, 1, 5]
+}
+
 test "an answer that comes after its anchor was withdrawn or moved is refused" {
   var board = board_of(["a", "b"])
   whole = stretch(0, 2, 0, 100)

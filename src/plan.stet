@@ -70,13 +70,17 @@ pub fn Plan.awaits(self, question: Question) -> Bool {
 
 pub fn Plan.is_finished(self) -> Bool { @work.all((_, work) => work.awaited.is_empty()) }
 
-// If this line was given up on, returns why.
-pub fn Plan.setback_at(self, line: Size) -> Setback? {
+// For each line that was given up on, returns why.
+pub fn Plan.setbacks(self) -> List<Setback?> {
+  claim result.size == @board.timings.size
+
+  var reasons = List<Setback?>.filled(@board.timings.size, none)
   for stretch, work in @work {
-    if stretch.first <= line < stretch.end and work.awaited.is_empty() { return work.setback }
+    if not work.awaited.is_empty() { continue }
+    for line in stretch.first..stretch.end { reasons[line] = work.setback }
   }
 
-  none
+  reasons
 }
 
 // Returns the questions that haven't been handed out yet. Call it first, and after each answer.

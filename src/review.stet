@@ -24,8 +24,8 @@ table why_untimed(setback: Setback?) -> Doubt {
 }
 
 // The doubt that a line raises by itself, whatever is around it.
-fn own_doubt(plan: Plan, line: Size) -> Doubt? {
-  timing = plan.board.timings[line] else return why_untimed(plan.setback_at(line))
+fn own_doubt(slot: Timing?, setback: Setback?) -> Doubt? {
+  timing = slot else return why_untimed(setback)
   if timing.heard.confidence < min_confidence { return :low_confidence }
   if not timing.is_anchor and timing.found_in.size() > max_short_lines { return :long_stretch }
   none
@@ -54,11 +54,13 @@ fn spread_doubt(edit found: List<Doubt?>, is_mistakable: [Bool]) {
 
 // What would be left if every anchor that's in doubt turned out to be wrong.
 fn without_doubted_anchors(board: Board, found: [Doubt?]) -> Board {
-  var rest = board
+  var doubted = List<Size>()
   for line, slot in board.timings {
-    if slot is some(timing) and timing.is_anchor and found[line] is not none { rest.withdraw(line) }
+    if slot is some(timing) and timing.is_anchor and found[line] is not none { doubted.push(line) }
   }
 
+  var rest = board
+  rest.withdraw_all(doubted)
   rest
 }
 
@@ -73,12 +75,14 @@ pub fn doubts(plan: Plan) -> List<Doubt?> {
 
   board = plan.board
   size = board.timings.size
+  repeats = words.repeats(board.keys)
   nearly_repeats = words.near_repeats(board.keys)
-  has_twin = List.filled_by(size, line => nearly_repeats[line] or board.repeats_in(line, 0, size))
+  has_twin = List.filled_by(size, line => repeats[line] or nearly_repeats[line])
   is_mistakable =
     List.filled_by(size, line => has_twin[line] or was_sought_alone(board.timings[line]))
 
-  var found = List.filled_by(size, line => own_doubt(plan, line))
+  setbacks = plan.setbacks()
+  var found = List.filled_by(size, line => own_doubt(board.timings[line], setbacks[line]))
   spread_doubt(edit found, is_mistakable)
 
   // If its window is wrong, a line with a twin may have been heard in another chorus.

@@ -20,6 +20,42 @@ test key {
   "♪ …"                => ""
 }
 
+pub spec fn is_repeated(keys: [Text], line: Int) -> Bool {
+  0 <= line < keys.size
+    and any other in 0..keys.size { other != line and keys[other] == keys[line] }
+}
+
+// For each key, returns whether another one is the same.
+pub fn repeats(keys: [Text]) -> List<Bool> {
+  claim result.size == keys.size
+  claim every line in 0..keys.size { result[line] == is_repeated(keys, line) }
+
+  var found = List<Bool>(), first_use = Map<Text, Size>()
+  for line, sung in keys {
+    invariant found.size == line
+    invariant every known, first in first_use { first < line and keys[first] == known }
+    invariant every i in 0..line { first_use.has(keys[i]) }
+    invariant every i in 0..line { found[i] or first_use.get(keys[i]) == i }
+    invariant every i in 0..line {
+      if found[i] { is_repeated(keys, i) }
+    }
+
+    invariant every i in 0..line {
+      if first_use.get(keys[i]) is some(first) and first != i { found[first] }
+    }
+
+    if first_use.get(sung) is some(first) {
+      found[first] = true
+      found.push(true)
+    } else {
+      first_use[sung] = line
+      found.push(false)
+    }
+  }
+
+  found
+}
+
 // For each item, returns the most bytes that another one begins with too.
 fn longest_shared_starts(items: [List<u8>]) -> List<Size> {
   var longest = List<Size>.filled(items.size, 0)

@@ -1,9 +1,7 @@
 // Chooses which lines to look for, and which of those that were found to believe. These are only
 // proposals: the board has the last word.
-import ./board { Board, Heard, Stretch, leaves_room }
+import ./board { Board, Sighting, Stretch }
 import ./words
-
-pub data Sighting { line: Size, heard: Heard }
 
 // Returns the longest distinctive line of every `spacing` lines, leaving out those in
 // `passed_over`. A line is distinctive if nothing else in the stretch could be mistaken for it.
@@ -35,11 +33,23 @@ pub fn candidates(
   chosen
 }
 
-// The best chain of sightings that ends at one of them, as a link to the sighting before.
-data Chain { total_confidence: Int, previous: Size? }
+// The best chain of sightings that ends at the one numbered `last`. Its `lead` is the time that it
+// has used, beyond a millisecond for each line.
+data Chain { total_confidence: Int, last: Size, lead: Int }
 
-fn can_follow(earlier: Sighting, later: Sighting) -> Bool {
-  leaves_room(earlier.line, earlier.heard.span.end, later.line, later.heard.span.start)
+// Of two chains with the same confidence, the one that ends at the earlier line wins.
+fn Chain.beats(self, other: Chain) -> Bool {
+  (@total_confidence, -@last) > (other.total_confidence, -other.last)
+}
+
+// Keeps `chains` in order of lead, with each one beating those before it.
+fn keep_if_useful(edit chains: List<Chain>, chain: Chain) {
+  place = chains.partition_point(other => other.lead <= chain.lead)
+  if place > 0 and chains[place - 1].beats(chain) { return }
+
+  beaten = chains[place..].partition_point(other => chain.beats(other))
+  chains.remove_range(place, place + beaten)
+  chains.insert(place, chain)
 }
 
 // Sightings are made independently, so they may contradict each other. Returns those that are in
@@ -49,23 +59,23 @@ pub fn most_credible(stretch: Stretch, sightings: [Sighting]) -> List<Sighting> 
     .filter(sighting => stretch.has_room_for(sighting.line, sighting.heard.span))
     .sorted_by(sighting => sighting.line)
 
-  var chains = List<Chain>()
-  for sighting in possible {
-    var best = Chain { total_confidence: sighting.heard.confidence, previous: none }
-    for previous, chain in chains {
-      total_confidence = chain.total_confidence + sighting.heard.confidence
-      if total_confidence > best.total_confidence and can_follow(possible[previous], sighting) {
-        best = Chain { total_confidence, previous }
-      }
-    }
-
-    chains.push(best)
+  var chains = List<Chain>(), previous = List<Size?>()
+  for last, sighting in possible {
+    span = sighting.heard.span
+    fitting = chains.partition_point(chain => chain.lead <= span.start - sighting.line)
+    extended = chains[..fitting].last()
+    previous.push(extended?.last)
+    keep_if_useful(edit chains, Chain {
+      total_confidence: (extended?.total_confidence else 0) + sighting.heard.confidence,
+      last,
+      lead: span.end - (sighting.line + 1),
+    })
   }
 
-  var believed = List<Sighting>(), link = chains.find_max_by(chain => chain.total_confidence)
+  var believed = List<Sighting>(), link = chains.last()?.last
   while link is some(at) {
     believed.push(possible[at])
-    link = chains[at].previous
+    link = previous[at]
   }
 
   believed.reversed()

@@ -1,5 +1,5 @@
 import ./album { Line, Song }
-import ./board { Percent, Span }
+import ./board { Heard, Percent, Span }
 
 fn chosen_from(lines: [Str], spacing: Size, passed_over: [Size] = []) -> List<Size> {
   song = Song { title: "", audio: "", duration_ms: 100, lines: lines.map(line => Line(line)) }
@@ -65,6 +65,7 @@ test "no other choice of sightings has more confidence" (drawn: [(Start, Length,
   }
 
   believed = most_credible(five_lines, sightings)
+  expect believed.map(sighting => sighting.line).is_sorted()
   expect can_be_laid_out(believed) and believed.all(sighting => sightings.has(sighting))
   for subset in 0..32 {
     other = sightings.filter(sighting => ((subset >> sighting.line) & 1) == 1)

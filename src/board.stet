@@ -17,8 +17,13 @@ pub fn Stretch.size(self) -> Size { @end - @first }
 
 pub data Timing { heard: Heard, is_anchor: Bool, found_in: Stretch }
 
-// Whether line `i` ends early enough to leave a millisecond for each line before line `j`.
-pub fn leaves_room(i: Size, end: Ms, j: Size, start: Ms) -> Bool { end + (j - i - 1) <= start }
+// Where a line was heard when it was sought alone.
+pub data Sighting { line: Size, heard: Heard }
+
+// Whether this one ends early enough to leave a millisecond for each line between the two.
+pub fn Sighting.can_precede(self, later: Sighting) -> Bool {
+  @line < later.line and @heard.span.end + (later.line - @line - 1) <= later.heard.span.start
+}
 
 // Whether the line is in the stretch, and leaves a millisecond for each of its other lines.
 pub fn Stretch.has_room_for(self, line: Size, span: Span) -> Bool {
@@ -138,53 +143,79 @@ pub fn Board.anchors_around(self, stretch: Stretch) -> List<(Size, Heard)> {
   around
 }
 
-// Whether another of the lines `first..end` sounds like this one.
-pub fn Board.repeats_in(self, line: Size, first: Size, end: Size) -> Bool {
-  for other in first..end {
-    if other != line and @keys[other] == @keys[line] { return true }
+// Makes anchors of lines that were located in an open stretch, or else returns false and pins none
+// of them. They come all at once so that a long stretch is only searched for repeats once.
+pub fn Board.pin(edit self, stretch: Stretch, sightings: [Sighting]) -> Bool {
+  claim @song == old @song
+  claim if result {
+    every sighting in sightings {
+      @timings.get(sighting.line) is some(slot)
+        and slot == Timing { heard: sighting.heard, is_anchor: true, found_in: stretch }
+    }
   }
 
-  false
-}
+  claim every i in 0..@timings.size {
+    @timings[i] == (old @timings)[i]
+      or (result and any sighting in sightings { sighting.line == i })
+  }
 
-// Whether this span would be in order with every line that's timed.
-fn Board.is_in_order(self, line: Size, span: Span) -> Bool {
-  for other, slot in @timings {
-    timing = slot else continue
-    if other < line and not leaves_room(other, timing.heard.span.end, line, span.start) {
-      return false
+  // A line that's written twice in the song can't be pinned until there's another anchor.
+  claim if result and (every slot in old @timings { slot is none }) {
+    every sighting in sightings {
+      every other in 0..@song.lines.size {
+        other == sighting.line or @song.lines[other] != @song.lines[sighting.line]
+      }
+    }
+  }
+
+  if not is_vacant(stretch, @timings, @song.duration_ms) { return false }
+  if not are_in_order(stretch, sightings) { return false }
+
+  repeats = words.repeats(@keys[stretch.first..stretch.end])
+  if sightings.any(sighting => repeats[sighting.line - stretch.first]) { return false }
+
+  for done, sighting in sightings {
+    invariant @song == old @song and @keys == old @keys and @timings.size == (old @timings).size
+    invariant every k in 0..done {
+      @timings[sightings[k].line]
+        == Timing { heard: sightings[k].heard, is_anchor: true, found_in: stretch }
     }
 
-    if other > line and not leaves_room(line, span.end, other, timing.heard.span.start) {
-      return false
+    invariant every i in 0..@timings.size {
+      @timings[i] == (old @timings)[i] or any k in 0..done { sightings[k].line == i }
     }
+
+    @timings[sighting.line] = Timing { heard: sighting.heard, is_anchor: true, found_in: stretch }
   }
 
   true
 }
 
-// Makes an anchor of a line that was located in this stretch. Returns false if it can't be one.
-pub fn Board.pin(edit self, stretch: Stretch, line: Size, heard: Heard) -> Bool {
-  claim @song == old @song
+// Whether the stretch's anchors are still there, and none of its lines has been timed.
+fn is_vacant(stretch: Stretch, timings: [Timing?], duration: Ms) -> Bool {
+  stands(stretch, timings, duration)
+    and timings[stretch.first..stretch.end].all(slot => slot is none)
+}
+
+// Whether the sightings are in order, and leave room in the stretch for all its other lines.
+fn are_in_order(stretch: Stretch, sightings: [Sighting]) -> Bool {
   claim if result {
-    @timings[line] == Timing { heard, is_anchor: true, found_in: stretch }
+    every j in 0..sightings.size {
+      stretch.has_room_for(sightings[j].line, sightings[j].heard.span)
+        and every i in 0..j { sightings[i].can_precede(sightings[j]) }
+    }
   }
 
-  claim every i in 0..@timings.size {
-    if not result or i != line { @timings[i] == (old @timings)[i] }
+  for done, sighting in sightings {
+    invariant every j in 0..done {
+      stretch.has_room_for(sightings[j].line, sightings[j].heard.span)
+        and every i in 0..j { sightings[i].can_precede(sightings[j]) }
+    }
+
+    if not stretch.has_room_for(sighting.line, sighting.heard.span) { return false }
+    if done > 0 and not sightings[done - 1].can_precede(sighting) { return false }
   }
 
-  // A line that's written twice in the song can't be pinned until there's another anchor.
-  claim if result and (every slot in old @timings { slot is none }) {
-    every other in 0..@song.lines.size { other == line or @song.lines[other] != @song.lines[line] }
-  }
-
-  if not stands(stretch, @timings, @song.duration_ms) { return false }
-  if not stretch.has_room_for(line, heard.span) or @timings[line] is not none { return false }
-  if @repeats_in(line, stretch.first, stretch.end) { return false }
-  if not @is_in_order(line, heard.span) { return false }
-
-  @timings[line] = Timing { heard, is_anchor: true, found_in: stretch }
   true
 }
 
@@ -200,8 +231,7 @@ pub fn Board.fill(edit self, stretch: Stretch, answer: [Heard]) -> Bool {
     }
   }
 
-  if not stands(stretch, @timings, @song.duration_ms) { return false }
-  if @timings[stretch.first..stretch.end].any(slot => slot is not none) { return false }
+  if not is_vacant(stretch, @timings, @song.duration_ms) { return false }
   if not is_possible(stretch, answer) { return false }
 
   for offset, heard in answer {

@@ -6,6 +6,8 @@ fn board_of(lines: [Str]) -> Board {
 
 fn at(start: Ms, end: Ms) -> Heard { Heard { span: Span { start, end }, confidence: 90 } }
 
+fn seen(line: Size, start: Ms, end: Ms) -> Sighting { Sighting { line, heard: at(start, end) } }
+
 fn stretch(first: Size, end: Size, from_ms: Ms, to_ms: Ms) -> Stretch {
   Stretch { first, end, window: Span { start: from_ms, end: to_ms } }
 }
@@ -15,7 +17,7 @@ test "anchors divide a song into stretches" {
   whole = stretch(0, 5, 0, 100)
   expect board.open_stretches() == [whole]
 
-  expect board.pin(whole, 1, at(20, 30)) and board.pin(whole, 2, at(30, 40))
+  expect board.pin(whole, [seen(1, 20, 30), seen(2, 30, 40)])
   expect board.open_stretches() == [stretch(0, 1, 0, 20), stretch(3, 5, 40, 100)]
 
   expect board.fill(stretch(3, 5, 40, 100), [at(40, 60), at(60, 100)])
@@ -24,28 +26,27 @@ test "anchors divide a song into stretches" {
 
 test "a repeated line can't be a first anchor, but can be one where it's alone" {
   var board = board_of(["Hold on", "verse", "hold on!"])
-  expect not board.pin(stretch(0, 3, 0, 100), each(0, 2), at(10, 20))
+  expect not board.pin(stretch(0, 3, 0, 100), [seen(each(0, 2), 10, 20)])
 
   // Nor can a caller make up a stretch that leaves the other copy out.
-  expect not board.pin(stretch(0, 2, 0, 100), 0, at(10, 20))
+  expect not board.pin(stretch(0, 2, 0, 100), [seen(0, 10, 20)])
 
-  expect board.pin(stretch(0, 3, 0, 100), 1, at(40, 50))
-  expect board.pin(stretch(0, 1, 0, 40), 0, at(10, 20))
+  expect board.pin(stretch(0, 3, 0, 100), [seen(1, 40, 50)])
+  expect board.pin(stretch(0, 1, 0, 40), [seen(0, 10, 20)])
 }
 
 test "an anchor has to leave room for the other lines" {
   var board = board_of(["a", "b", "c", "d", "e"])
   whole = stretch(0, 5, 0, 100)
-  expect not board.pin(whole, 1, each(at(0, 10), at(90, 98), at(200, 300)))
-  expect board.pin(whole, 1, at(1, 10))
-  expect not board.pin(whole, 1, at(20, 30))
-  expect not board.pin(whole, 3, at(10, 20))
-  expect board.pin(whole, 3, at(11, 99))
+  expect not board.pin(whole, [each(seen(1, 0, 10), seen(1, 90, 98), seen(1, 200, 300))])
+  expect not board.pin(whole, [seen(1, 1, 10), each(seen(1, 20, 30), seen(3, 10, 20))])
+  expect board.pin(whole, [seen(1, 1, 10), seen(3, 11, 99)])
+  expect not board.pin(whole, [seen(1, 20, 30)])
 }
 
 test "an impossible answer times nothing" {
   var board = board_of(["a", "b", "c"])
-  expect board.pin(stretch(0, 3, 0, 100), 0, at(10, 20))
+  expect board.pin(stretch(0, 3, 0, 100), [seen(0, 10, 20)])
 
   answers: List<List<Heard>> = [
     [],
@@ -72,11 +73,8 @@ fn Board.timed_lines(self) -> List<Int> {
 // Lines 1, 5 and 7 are first anchors, and line 3 is a later one that was found between 1 and 5.
 fn full_board() -> Board {
   var board = board_of(["a", "b", "c", "d", "e", "f", "g", "h", "i"])
-  for line in [1, 5, 7] {
-    expect board.pin(stretch(0, 9, 0, 100), line, at(line * 10, line * 10 + 10))
-  }
-
-  expect board.pin(stretch(2, 5, 20, 50), 3, at(30, 40))
+  expect board.pin(stretch(0, 9, 0, 100), [seen(1, 10, 20), seen(5, 50, 60), seen(7, 70, 80)])
+  expect board.pin(stretch(2, 5, 20, 50), [seen(3, 30, 40)])
   for open in board.open_stretches() {
     expect board.fill(open, [at(open.first * 10, open.first * 10 + 10)])
   }
@@ -109,10 +107,10 @@ test "an answer that comes after its anchor was withdrawn or moved is refused" {
   var board = board_of(["a", "b"])
   whole = stretch(0, 2, 0, 100)
   late = stretch(1, 2, 20, 100)
-  expect board.pin(whole, 0, at(10, 20))
+  expect board.pin(whole, [seen(0, 10, 20)])
   board.withdraw(0)
-  expect not board.fill(late, [at(50, 60)]) and not board.pin(late, 1, at(50, 60))
+  expect not board.fill(late, [at(50, 60)]) and not board.pin(late, [seen(1, 50, 60)])
 
-  expect board.pin(whole, 0, at(10, 25))
-  expect not board.fill(late, [at(50, 60)]) and not board.pin(late, 1, at(50, 60))
+  expect board.pin(whole, [seen(0, 10, 25)])
+  expect not board.fill(late, [at(50, 60)]) and not board.pin(late, [seen(1, 50, 60)])
 }

@@ -1,5 +1,5 @@
 import ./album { Song }
-import ./board { Heard }
+import ./board { Heard, Sighting }
 
 fn five_lines(duration_ms: Ms) -> Board {
   Board.new(Song { title: "", audio: "", duration_ms, lines: ["a", "b", "c", "d", "e"] })
@@ -12,7 +12,7 @@ fn times(board: Board) -> List<(Int, Int)> {
 test "untimed lines share the gaps around an anchor" {
   var board = five_lines(100)
   heard = Heard { span: Span { start: 20, end: 29 }, confidence: 90 }
-  expect board.pin(board.open_stretches()[0], 1, heard)
+  expect board.pin(board.open_stretches()[0], [Sighting { line: 1, heard }])
   expect times(board) == [(0, 20), (20, 29), (29, 52), (52, 76), (76, 100)]
 }
 

@@ -1,8 +1,8 @@
 // Decides what to ask the aligner about one song, and what to make of its answers. It uses no
 // ports, and takes the answers in any order.
 import ./album { Song }
-import ./anchors { Sighting }
-import ./board { Board, Heard, Stretch }
+import ./anchors
+import ./board { Board, Heard, Sighting, Stretch }
 
 // The aligner is trusted with this many lines at once. A longer stretch is divided if it can be.
 pub const max_short_lines = 8
@@ -159,9 +159,8 @@ pub fn Plan.stop(edit self) {
 }
 
 fn Plan.pin_sightings(edit self, stretch: Stretch) {
-  for sighting in anchors.most_credible(stretch, @work[stretch].sightings) {
-    _ = @board.pin(stretch, sighting.line, sighting.heard)
-  }
+  believed = anchors.most_credible(stretch, @work[stretch].sightings)
+  if not believed.is_empty() { _ = @board.pin(stretch, believed) }
 }
 
 fn Plan.hear_alignment(edit self, stretch: Stretch, answer: Answer) {

@@ -38,7 +38,7 @@ def listen(song, query):
     return None
 
 
-def serve(album, port, seconds_per_call):
+def serve(album, port, seconds_per_call, listen=listen):
     """Starts the aligner in the background, and returns its server."""
     songs = {song["audio"]: song for song in album["songs"]}
     call_numbers = itertools.count(1)

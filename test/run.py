@@ -3,7 +3,9 @@
 import json
 import os
 import pathlib
+import random
 import signal
+import string
 import subprocess
 import sys
 import time
@@ -12,19 +14,30 @@ DEMO = pathlib.Path(__file__).resolve().parent.parent / "demo"
 sys.path.insert(0, str(DEMO))
 import aligner
 
+# How long after the deadline, or a signal, the last byte may come. An album's lyrics take a few
+# milliseconds to write and 50,000 lines take a tenth of a second, so most of this is for a slow machine.
+ALBUM_GRACE_SECONDS = 0.5
+LONG_SONG_GRACE_SECONDS = 1
 
-def start(album, seconds_per_call, *options):
+
+def start(album, seconds_per_call, *options, listen=aligner.listen):
     pathlib.Path("album.json").write_text(json.dumps(album))
-    server = aligner.serve(album, 0, seconds_per_call)
+    server = aligner.serve(album, 0, seconds_per_call, listen)
     variables = dict(os.environ, ALIGNER_URL=f"http://127.0.0.1:{server.server_port}")
     variables.pop("ALIGNER_TOKEN", None)
     command = [os.environ["PROGRAM"], "album.json", *options]
-    return subprocess.Popen(command, env=variables, stdout=subprocess.PIPE)
+    began = time.monotonic()
+    process = subprocess.Popen(command, env=variables, stdout=subprocess.PIPE)
+    process.began = began
+    return process
 
 
-def finish(process, album, exit_code):
-    """Checks the rules that hold of every sheet, and returns its songs."""
+def finish(process, album, exit_code, due=None, grace=ALBUM_GRACE_SECONDS):
+    """Checks the rules that hold of every sheet, and that it came when due. Returns its songs."""
     output, _ = process.communicate(timeout=120)
+    if due is not None:
+        late = time.monotonic() - due
+        assert 0 <= late < grace, f"{late:.2f} s late"
     assert process.returncode == exit_code, process.returncode
 
     songs = json.loads(output)["songs"]
@@ -55,6 +68,21 @@ def generated_album(song_count, line_count):
     return {"title": "Box set", "songs": songs}
 
 
+def one_song(lines):
+    song = {"title": "Epic", "audio": "epic.wav", "duration_ms": 4000 * (len(lines) + 2), "lines": lines}
+    return {"title": "Saga", "songs": [song]}
+
+
+def unlike_lines(count):
+    rng = random.Random(1)
+    return ["".join(rng.choices(string.ascii_lowercase, k=rng.randint(10, 40))) for _ in range(count)]
+
+
+def run_to_the_deadline(album, seconds_per_call, deadline, grace, listen=aligner.listen):
+    process = start(album, seconds_per_call, "--deadline", f"{deadline}s", listen=listen)
+    return finish(process, album, exit_code=1, due=process.began + deadline, grace=grace)
+
+
 def test_the_demo():
     album = json.loads((DEMO / "album.json").read_text(encoding="utf-8"))
     first, second = finish(start(album, 0.01), album, exit_code=1)
@@ -63,18 +91,36 @@ def test_the_demo():
 
 
 def test_the_deadline_cuts_calls_short():
-    album = generated_album(12, 60)
-    began = time.monotonic()
-    finish(start(album, 60, "--deadline", "1s"), album, exit_code=1)
-    assert 1 <= time.monotonic() - began < 10
+    run_to_the_deadline(generated_album(12, 60), 60, deadline=1, grace=ALBUM_GRACE_SECONDS)
+
+
+def test_the_deadline_holds_for_a_very_long_song():
+    lines = unlike_lines(50_000)
+    for album in [one_song(lines), one_song(lines[:25_000] * 2), generated_album(1, 50_000)]:
+        run_to_the_deadline(album, 60, deadline=1, grace=LONG_SONG_GRACE_SECONDS)
+
+
+def test_the_deadline_holds_while_thousands_of_anchors_are_in_doubt():
+    lines = unlike_lines(50_000)
+    places = {line: index for index, line in enumerate(lines)}
+
+    def only_locate(song, query):
+        if len(query["lines"]) > 1:
+            return None
+        start_ms, end_ms = aligner.true_span(song, places[query["lines"][0]])
+        return [{"start_ms": start_ms, "end_ms": end_ms, "confidence": 92}]
+
+    [song] = run_to_the_deadline(one_song(lines), 0, deadline=8, grace=LONG_SONG_GRACE_SECONDS, listen=only_locate)
+    assert sum(line["source"] == "anchor" for line in song["lines"]) >= 1000
 
 
 def test_a_signal_delivers():
     album = generated_album(12, 60)
     process = start(album, 0.5)
     time.sleep(3)
+    due = time.monotonic()
     process.send_signal(signal.SIGTERM)
-    finish(process, album, exit_code=-signal.SIGTERM)
+    finish(process, album, exit_code=-signal.SIGTERM, due=due)
 
 
 def test_far_more_than_an_album():
@@ -84,5 +130,7 @@ def test_far_more_than_an_album():
 
 test_the_demo()
 test_the_deadline_cuts_calls_short()
+test_the_deadline_holds_for_a_very_long_song()
+test_the_deadline_holds_while_thousands_of_anchors_are_in_doubt()
 test_a_signal_delivers()
 test_far_more_than_an_album()

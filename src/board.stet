@@ -93,6 +93,17 @@ pub type Board {
     }
   }
 
+  // A stretch is timed whole or not at all, so only an anchor is ever beside an untimed line.
+  claim every slot in @timings {
+    if slot is some(timing) and not timing.is_anchor {
+      every j in timing.found_in.first..timing.found_in.end {
+        @timings.get(j) is some(some(other))
+          and not other.is_anchor
+          and other.found_in == timing.found_in
+      }
+    }
+  }
+
   // **No anchor repeats** in the stretch where it was found. A first anchor's is the whole song.
   claim every i, slot in @timings {
     if slot is some(timing) and timing.is_anchor {
@@ -101,6 +112,56 @@ pub type Board {
       }
     }
   }
+
+// Whether none of the stretch's lines is timed, and its window runs from the anchor before it to
+// the anchor after it, or to the song's edges.
+pub spec fn Board.is_open(self, stretch: Stretch) -> Bool {
+  stretch.end <= @timings.size
+    and (every i in stretch.first..stretch.end { @timings[i] is none })
+    and if stretch.first == 0 {
+      stretch.window.start == 0
+    } else {
+      @timings[stretch.first - 1] is some(before)
+        and before.is_anchor
+        and stretch.window.start == before.heard.span.end
+    }
+    and if stretch.end == @timings.size {
+      stretch.window.end == @song.duration_ms
+    } else {
+      @timings[stretch.end] is some(after)
+        and after.is_anchor
+        and stretch.window.end == after.heard.span.start
+    }
+}
+
+// Whether the answer has a span for each of the stretch's lines, in order and inside its window.
+pub spec fn fits(stretch: Stretch, answer: [Heard]) -> Bool {
+  answer.size == stretch.end - stretch.first
+    and stretch.window.start <= answer[0].span.start
+    and answer[answer.size - 1].span.end <= stretch.window.end
+    and every i in 1..answer.size { answer[i - 1].span.end <= answer[i].span.start }
+}
+
+// Whether the sightings are in order inside the stretch, with a millisecond for each other line.
+pub spec fn agree(stretch: Stretch, sightings: [Sighting]) -> Bool {
+  every i, sighting in sightings {
+    span = sighting.heard.span
+    stretch.first <= sighting.line < stretch.end
+      and span.start - stretch.window.start >= sighting.line - stretch.first
+      and stretch.window.end - span.end >= stretch.end - sighting.line - 1
+      and if i > 0 {
+        earlier = sightings[i - 1]
+        span.start - earlier.heard.span.end >= sighting.line - earlier.line - 1 >= 0
+      }
+  }
+}
+
+// Whether no other line of the stretch sounds like this one.
+pub spec fn Board.is_alone_in(self, stretch: Stretch, line: Size) -> Bool {
+  line < @keys.size and every other, key in @keys {
+    if other != line and stretch.first <= other < stretch.end { key != @keys[line] }
+  }
+}
 
 pub fn Board.new(take song: Song) -> Board {
   claim result.song == old song
@@ -113,8 +174,29 @@ pub fn Board.new(take song: Song) -> Board {
 
 // Returns each run of untimed lines, in order. They can be worked on independently.
 pub fn Board.open_stretches(self) -> List<Stretch> {
+  claim every stretch in result { @is_open(stretch) }
+  claim every line, slot in @timings {
+    if slot is none {
+      any stretch in result { stretch.first <= line < stretch.end }
+    }
+  }
+
   var open = List<Stretch>(), first: Size = 0, start: Ms = 0
   for line, slot in @timings {
+    invariant first <= line and every i in first..line { @timings[i] is none }
+    invariant if first == 0 {
+      start == 0
+    } else {
+      @timings[first - 1] is some(last) and start == last.heard.span.end
+    }
+
+    invariant every stretch in open { @is_open(stretch) }
+    invariant every i in 0..first {
+      if @timings[i] is none {
+        any stretch in open { stretch.first <= i < stretch.end }
+      }
+    }
+
     timing = slot else continue
     if first < line {
       open.push(Stretch { first, end: line, window: Span { start, end: timing.heard.span.start } })
@@ -147,6 +229,11 @@ pub fn Board.anchors_around(self, stretch: Stretch) -> List<(Size, Heard)> {
 // of them. They come all at once so that a long stretch is only searched for repeats once.
 pub fn Board.pin(edit self, stretch: Stretch, sightings: [Sighting]) -> Bool {
   claim @song == old @song
+  claim result
+    == ((old self).is_open(stretch)
+      and agree(stretch, sightings)
+      and every sighting in sightings { (old self).is_alone_in(stretch, sighting.line) })
+
   claim if result {
     every sighting in sightings {
       @timings.get(sighting.line) is some(slot)
@@ -199,6 +286,7 @@ fn is_vacant(stretch: Stretch, timings: [Timing?], duration: Ms) -> Bool {
 
 // Whether the sightings are in order, and leave room in the stretch for all its other lines.
 fn are_in_order(stretch: Stretch, sightings: [Sighting]) -> Bool {
+  claim result == agree(stretch, sightings)
   claim if result {
     every j in 0..sightings.size {
       stretch.has_room_for(sightings[j].line, sightings[j].heard.span)
@@ -222,6 +310,7 @@ fn are_in_order(stretch: Stretch, sightings: [Sighting]) -> Bool {
 // Times all of an open stretch's lines, or else returns false and times none of them.
 pub fn Board.fill(edit self, stretch: Stretch, answer: [Heard]) -> Bool {
   claim @song == old @song
+  claim result == ((old self).is_open(stretch) and fits(stretch, answer))
   claim every i in 0..@timings.size {
     if result and stretch.first <= i < stretch.end {
       @timings[i]
@@ -251,9 +340,8 @@ pub fn Board.fill(edit self, stretch: Stretch, answer: [Heard]) -> Bool {
   true
 }
 
-// Whether the answer has a span for each of the stretch's lines, in order and inside its window.
 fn is_possible(stretch: Stretch, answer: [Heard]) -> Bool {
-  claim if result { answer.size == stretch.size() }
+  claim result == fits(stretch, answer)
   claim if result {
     every i, heard in answer { stretch.has_room_for(stretch.first + i, heard.span) }
   }
@@ -266,9 +354,12 @@ fn is_possible(stretch: Stretch, answer: [Heard]) -> Bool {
 
   if answer.size != stretch.size() { return false }
 
+  proof if fits(stretch, answer) { leaves_room(stretch, answer) }
+
   var reached = stretch.window.start
   for done, heard in answer {
     invariant every i in 0..done { answer[i].span.end + (done - i - 1) <= reached }
+    invariant reached == if done == 0 { stretch.window.start } else { answer[done - 1].span.end }
 
     if heard.span.start < reached { return false }
     if not stretch.has_room_for(stretch.first + done, heard.span) { return false }
@@ -278,9 +369,18 @@ fn is_possible(stretch: Stretch, answer: [Heard]) -> Bool {
   true
 }
 
+// Each span lasts a millisecond or more, so an answer that fits has room for each of its lines.
+proof fn leaves_room(stretch: Stretch, answer: [Heard]) {
+  require fits(stretch, answer)
+  claim every i in 0..answer.size { stretch.window.start + i <= answer[i].span.start }
+  claim every i in 0..answer.size {
+    answer[i].span.end + (answer.size - 1 - i) <= stretch.window.end
+  }
+}
+
 // Takes an anchor away, along with every timing that depended on it, directly or through others.
 pub fn Board.withdraw(edit self, anchor: Size) {
-  require anchor < @timings.size
+  require anchor_span(@timings, anchor) is not none
   claim @song == old @song
   claim @timings[anchor] is none
   claim every slot in @timings {
@@ -305,7 +405,7 @@ pub fn Board.withdraw(edit self, anchor: Size) {
 
 // The same for several anchors at once.
 pub fn Board.withdraw_all(edit self, anchors: [Size]) {
-  require anchors.all(anchor => anchor < @timings.size)
+  require anchors.all(anchor => anchor_span(@timings, anchor) is not none)
   claim @song == old @song
   claim every i in 0..@timings.size {
     if not anchors.has(i)

@@ -1,6 +1,6 @@
 // Chooses which lines to look for, and which of those that were found to believe. These are only
 // proposals: the board has the last word.
-import ./board { Board, Sighting, Stretch }
+import ./board { Board, Sighting, Stretch, agree }
 import ./words
 
 // Returns the longest distinctive line of every `spacing` lines, leaving out those in
@@ -13,6 +13,9 @@ pub fn candidates(
   passed_over: Set<Size>,
 ) -> List<Size> {
   require spacing >= 1
+  claim every line in result {
+    stretch.first <= line < stretch.end and board.is_alone_in(stretch, line)
+  }
 
   var lines = List<Size>()
   for line in stretch.first..stretch.end { lines.push(line) }
@@ -44,6 +47,9 @@ fn Chain.beats(self, other: Chain) -> Bool {
 
 // Keeps `chains` in order of lead, with each one beating those before it.
 fn keep_if_useful(edit chains: List<Chain>, chain: Chain) {
+  claim chains.size >= 1
+  claim every kept in chains { kept == chain or (old chains).has(kept) }
+
   place = chains.partition_point(other => other.lead <= chain.lead)
   if place > 0 and chains[place - 1].beats(chain) { return }
 
@@ -53,14 +59,38 @@ fn keep_if_useful(edit chains: List<Chain>, chain: Chain) {
 }
 
 // Sightings are made independently, so they may contradict each other. Returns those that are in
-// order and have the most confidence in total. `sightings` has each line at most once.
+// order and have the most confidence in total.
 pub fn most_credible(stretch: Stretch, sightings: [Sighting]) -> List<Sighting> {
-  possible = sightings
+  claim every sighting in result { sightings.has(sighting) }
+  claim agree(stretch, result)
+  claim if sightings.any(sighting => stretch.has_room_for(sighting.line, sighting.heard.span)) {
+    result.size >= 1
+  }
+
+  var possible = sightings
     .filter(sighting => stretch.has_room_for(sighting.line, sighting.heard.span))
     .sorted_by(sighting => sighting.line)
+  possible.dedup_by(sighting => sighting.line)
+  prove every sighting in possible {
+    sightings.has(sighting) and stretch.has_room_for(sighting.line, sighting.heard.span)
+  }
+
+  prove every j in 0..possible.size {
+    every i in 0..j { possible[i].line < possible[j].line }
+  }
 
   var chains = List<Chain>(), previous = List<Size?>()
   for last, sighting in possible {
+    invariant previous.size == last and (last == 0 or chains.size >= 1)
+    invariant every chain in chains {
+      chain.last < last
+        and chain.lead == possible[chain.last].heard.span.end - (possible[chain.last].line + 1)
+    }
+
+    invariant every at, link in previous {
+      if link is some(earlier) { earlier < at and possible[earlier].can_precede(possible[at]) }
+    }
+
     span = sighting.heard.span
     fitting = chains.partition_point(chain => chain.lead <= span.start - sighting.line)
     extended = chains[..fitting].last()
@@ -74,6 +104,15 @@ pub fn most_credible(stretch: Stretch, sightings: [Sighting]) -> List<Sighting> 
 
   var believed = List<Sighting>(), link = chains.last()?.last
   while link is some(at) {
+    invariant every sighting in believed { possible.has(sighting) }
+    invariant every i in 1..believed.size { believed[i].can_precede(believed[i - 1]) }
+    invariant if link is some(next) {
+      next < possible.size
+        and (believed.size == 0 or possible[next].can_precede(believed[believed.size - 1]))
+    }
+
+    invariant link is not none or believed.size >= 1 or possible.size == 0
+
     believed.push(possible[at])
     link = previous[at]
   }

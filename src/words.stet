@@ -83,14 +83,18 @@ pub fn near_repeats(keys: [Text]) -> List<Bool> {
 // For each key, returns whether another one contains it. Comparing every pair would keep a very
 // long song busy past its deadline, so this looks up each key's tails in a sorted list.
 pub fn contained(keys: [Text]) -> List<Bool> {
-  var is_contained = List.filled(keys.size, false)
+  claim result.size == keys.size
+  claim every line in 0..keys.size {
+    if is_repeated(keys, line) { result[line] }
+  }
+
+  var is_contained = repeats(keys)
   order = List.filled_by(keys.size, i => i).sorted_by(i => keys[i][..])
   sorted = order.map(i => keys[i].bytes)
   shortest = sorted.map(sung => sung.size).min() else 0
 
   for place in 1..sorted.size {
     if sorted[place].starts_with(sorted[place - 1]) { is_contained[order[place - 1]] = true }
-    if sorted[place] == sorted[place - 1] { is_contained[order[place]] = true }
   }
 
   // If a tail starts with several keys, the loop above has found all but the last of them.

@@ -163,6 +163,12 @@ pub spec fn Board.is_alone_in(self, stretch: Stretch, line: Size) -> Bool {
   }
 }
 
+pub spec fn Board.has_anchor_in(self, stretch: Stretch) -> Bool {
+  any line, slot in @timings {
+    stretch.first <= line < stretch.end and slot is some(timing) and timing.is_anchor
+  }
+}
+
 pub fn Board.new(take song: Song) -> Board {
   claim result.song == old song
   claim every slot in result.timings { slot is none }
@@ -378,6 +384,23 @@ proof fn leaves_room(stretch: Stretch, answer: [Heard]) {
   }
 }
 
+// Whether this board is what's left of `before` when that anchor goes, with all that depended on
+// it.
+// Nothing else is lost: another line keeps its timing exactly if its own anchors are still there.
+pub spec fn Board.is_left_of(self, before: Board, anchor: Int) -> Bool {
+  @timings.size == before.timings.size
+    and anchor_span(before.timings, anchor) is not none
+    and every i in 0..@timings.size {
+      if i != anchor
+          and before.timings[i] is some(timing)
+          and stands(timing.found_in, @timings, @song.duration_ms) {
+        @timings[i] == timing
+      } else {
+        @timings[i] is none
+      }
+    }
+}
+
 // Takes an anchor away, along with every timing that depended on it, directly or through others.
 pub fn Board.withdraw(edit self, anchor: Size) {
   require anchor_span(@timings, anchor) is not none
@@ -389,16 +412,7 @@ pub fn Board.withdraw(edit self, anchor: Size) {
     }
   }
 
-  // Nothing else is lost: another line keeps its timing exactly if its own anchors are still there.
-  claim every i in 0..@timings.size {
-    if i != anchor
-        and (old @timings)[i] is some(timing)
-        and stands(timing.found_in, @timings, @song.duration_ms) {
-      @timings[i] == timing
-    } else {
-      @timings[i] is none
-    }
-  }
+  claim @is_left_of(old self, anchor)
 
   @withdraw_all([anchor])
 }

@@ -2,7 +2,7 @@
 // ports, and takes the answers in any order.
 import ./album { Song }
 import ./anchors
-import ./board { Board, Heard, Sighting, Stretch }
+import ./board { Board, Heard, Sighting, Stretch, fits }
 
 // The aligner is trusted with this many lines at once. A longer stretch is divided if it can be.
 pub const max_short_lines = 8
@@ -57,8 +57,38 @@ pub type Plan {
   misfits: List<Int>,
   strikes: List<Int>,
 }
+  claim @misfits.size == @board.timings.size and @strikes.size == @board.timings.size
+
+  // A line is never even sought in a stretch where it repeats.
+  claim every stretch, work in @work { work.seeks_no_repeat(@board, stretch) }
+
+spec fn Work.seeks_no_repeat(self, board: Board, stretch: Stretch) -> Bool {
+  (every task in @awaited { task.seeks_no_repeat(board, stretch) })
+    and every sighting in @sightings { board.is_alone_in(stretch, sighting.line) }
+}
+
+pub spec fn Task.seeks_no_repeat(self, board: Board, stretch: Stretch) -> Bool {
+  if self is :locate(line) {
+    stretch.first <= line < stretch.end and board.is_alone_in(stretch, line)
+  }
+}
+
+// Whether every stretch that's being worked on is still open. That's so after `new_questions`.
+pub spec fn Plan.is_current(self) -> Bool {
+  every stretch, _ in @work { @board.is_open(stretch) }
+}
+
+// Whether the line is being asked about, or has been given up for a reason.
+pub spec fn Plan.covers(self, line: Int) -> Bool {
+  any stretch, work in @work {
+    stretch.first <= line < stretch.end and (work.awaited.size > 0 or work.setback is not none)
+  }
+}
 
 pub fn Plan.new(take song: Song) -> Plan {
+  claim result.board.song == old song
+  claim every count in result.misfits { count == 0 }
+
   zeros = List.filled(song.lines.size, 0)
   Plan { board: Board.new(song), misfits: zeros, strikes: zeros }
 }
@@ -85,16 +115,35 @@ pub fn Plan.setbacks(self) -> List<Setback?> {
 
 // Returns the questions that haven't been handed out yet. Call it first, and after each answer.
 pub fn Plan.new_questions(edit self) -> List<Question> {
+  claim @board == old @board and @misfits == old @misfits
+  claim @is_current()
+  claim every line, slot in @board.timings {
+    if slot is none { @covers(line) }
+  }
+
   var questions = List<Question>(), earlier = replace(edit @work, Map())
-  for stretch in @board.open_stretches() {
-    var work = earlier.swap_remove(stretch) else Work {}
-    if work.awaited.is_empty() {
-      for task in @next_tasks(stretch, work) {
-        work.awaited.add(task)
-        questions.push(Question { stretch, task })
-      }
+  stretches = @board.open_stretches()
+  for done, stretch in stretches {
+    invariant @board == old @board and @misfits == old @misfits and @strikes == old @strikes
+    invariant every known, work in earlier { work.seeks_no_repeat(@board, known) }
+    invariant every known, work in @work {
+      work.seeks_no_repeat(@board, known)
+        and @board.is_open(known)
+        and (work.awaited.size > 0 or work.setback is not none)
     }
 
+    invariant every i in 0..done { @work.has(stretches[i]) }
+
+    var work = earlier.swap_remove(stretch) else Work {}
+    if work.awaited.is_empty() {
+      tasks = @next_tasks(stretch, work)
+      work.awaited = Set.of(tasks)
+      questions.append(tasks.map(task => Question { stretch, task }))
+      prove if tasks.size > 0 { work.awaited.has(tasks[0]) }
+    }
+
+    prove work.seeks_no_repeat(@board, stretch)
+    prove work.awaited.size > 0 or work.setback is not none
     @work[stretch] = work
   }
 
@@ -102,6 +151,9 @@ pub fn Plan.new_questions(edit self) -> List<Question> {
 }
 
 fn Plan.next_tasks(self, stretch: Stretch, work: Work) -> List<Task> {
+  claim every task in result { task.seeks_no_repeat(@board, stretch) }
+  claim result.size > 0 or work.setback is not none
+
   lines = @lines_to_locate(stretch, work)
   if lines.is_empty() and work.setback is none { return [:align] }
   lines.map(line => Task.locate(line))
@@ -127,6 +179,58 @@ fn Plan.lines_to_locate(self, stretch: Stretch, work: Work) -> List<Size> {
 
 // Takes in an answer, unless its question has been overtaken.
 pub fn Plan.hear(edit self, question: Question, answer: Answer) {
+  spec stretch = question.stretch
+  spec is_live = old @awaits(question) and (old @board).is_open(stretch)
+  spec is_misfit = old @awaits(question) and question.task is :align and answer == :setback(:no_fit)
+
+  claim @board.song == old @board.song
+
+  // A late answer can't bring back a timing, or do anything else.
+  claim if not old @awaits(question) { identical(self, old self) }
+
+  // An alignment that fits is taken.
+  claim if is_live
+      and question.task is :align
+      and answer is :heard(lines)
+      and fits(stretch, lines) {
+    every i, heard in lines {
+      @board.timings[stretch.first + i] is some(timing) and timing.heard == heard
+    }
+  }
+
+  // A sure sighting is kept. If it has room, and ends its round, the stretch gets an anchor.
+  claim if is_live
+      and question.task is :locate(line)
+      and answer is :heard([heard])
+      and heard.confidence >= 60 {
+    @work.get(stretch) is some(work)
+      and work.sightings.has(Sighting { line, heard })
+      and if work.awaited.size == 0 and stretch.has_room_for(line, heard.span) {
+        @board.has_anchor_in(stretch)
+      }
+  }
+
+  // A stretch that doesn't fit costs one of its anchors, until one of its lines has cost three.
+  claim if is_live
+      and is_misfit
+      and stretch.size() < @board.timings.size
+      and (every line in stretch.first..stretch.end { (old @misfits)[line] < 3 }) {
+    any edge in [stretch.first - 1, stretch.end] {
+      @board.is_left_of(old @board, edge) and @withdrawn.has(edge)
+    }
+  }
+
+  claim every line, count in @misfits {
+    count
+      == (old @misfits)[line]
+        + if is_misfit and stretch.first <= line < stretch.end { 1 } else { 0 }
+  }
+
+  // Nothing else ever costs a timing.
+  claim if not is_misfit {
+    every line, slot in old @board.timings { slot is none or @board.timings[line] == slot }
+  }
+
   if not @awaits(question) { return }
 
   edit work = @work[question.stretch]
@@ -143,6 +247,8 @@ pub fn Plan.hear(edit self, question: Question, answer: Answer) {
 }
 
 fn Plan.hear_location(edit self, stretch: Stretch, line: Size, answer: Answer) {
+  proved require Task.locate(line).seeks_no_repeat(@board, stretch)
+
   edit work = @work[stretch]
   work.tried.add(line)
   if answer is :heard([heard]) and heard.confidence >= min_confidence {
@@ -159,6 +265,15 @@ pub fn Plan.stop(edit self) {
 }
 
 fn Plan.pin_sightings(edit self, stretch: Stretch) {
+  claim identical(self, Plan { ..old self, board: @board })
+  claim @board.song == old @board.song
+  claim every line, slot in old @board.timings { slot is none or @board.timings[line] == slot }
+  claim if (old @board).is_open(stretch)
+      and @work.get(stretch) is some(work)
+      and work.sightings.any(sighting => stretch.has_room_for(sighting.line, sighting.heard.span)) {
+    @board.has_anchor_in(stretch)
+  }
+
   believed = anchors.most_credible(stretch, @work[stretch].sightings)
   if not believed.is_empty() { _ = @board.pin(stretch, believed) }
 }

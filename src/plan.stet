@@ -24,6 +24,12 @@ pub data Question { stretch: Stretch, task: Task }
 
 // The lines that the aligner is to find in the stretch's window.
 pub fn Question.lines(self, song: Song) -> List<Text> {
+  claim match @task {
+    :locate(line) => result.size == 1 and result[0] == song.lines[line]
+    :align => result.size == @stretch.end - @stretch.first
+      and every i, text in result { text == song.lines[@stretch.first + i] }
+  }
+
   match @task {
     :locate(line) => [song.lines[line]]
     :align => song.lines[@stretch.first..@stretch.end].map(line => Text(line))
@@ -35,6 +41,22 @@ pub type Setback = no_fit | bad_answer | refused
 
 // After `silence` the question is still open, and should be asked again.
 pub type Answer = heard(List<Heard>) | setback(Setback) | silence
+
+pub data Exchange { question: Question, answer: Answer }
+
+// Whether this answer gave these times for this line, when it was sought in this stretch's window.
+pub spec fn Exchange.gave(self, stretch: Stretch, line: Int, heard: Heard) -> Bool {
+  @question.stretch == stretch and @answer is :heard(lines) and match @question.task {
+    :locate(sought) => line == sought and lines.size == 1 and lines[0] == heard
+    :align => lines.size == stretch.end - stretch.first
+      and stretch.first <= line < stretch.end
+      and lines[line - stretch.first] == heard
+  }
+}
+
+pub spec fn was_given(history: [Exchange], stretch: Stretch, line: Int, heard: Heard) -> Bool {
+  any exchange in history { exchange.gave(stretch, line, heard) }
+}
 
 // How far an open stretch has got. If nothing is awaited, it's been given up.
 type Work {
@@ -56,11 +78,25 @@ pub type Plan {
   // For each line, how often it was inside a stretch that didn't fit, and how often at its edge.
   misfits: List<Int>,
   strikes: List<Int>,
+
+  // Each answer that came while its question was awaited.
+  pub readonly history: ProofOnly<List<Exchange>> = proof_only([]),
 }
   claim @misfits.size == @board.timings.size and @strikes.size == @board.timings.size
 
+  // **Nothing is made up.** Every time that's kept was given for that line, in that window.
+  claim every line, slot in @board.timings {
+    if slot is some(timing) { was_given(@history, timing.found_in, line, timing.heard) }
+  }
+
+  claim every stretch, work in @work { work.is_backed_by(@history, stretch) }
+
   // A line is never even sought in a stretch where it repeats.
   claim every stretch, work in @work { work.seeks_no_repeat(@board, stretch) }
+
+spec fn Work.is_backed_by(self, history: [Exchange], stretch: Stretch) -> Bool {
+  every sighting in @sightings { was_given(history, stretch, sighting.line, sighting.heard) }
+}
 
 spec fn Work.seeks_no_repeat(self, board: Board, stretch: Stretch) -> Bool {
   (every task in @awaited { task.seeks_no_repeat(board, stretch) })
@@ -87,6 +123,7 @@ pub spec fn Plan.covers(self, line: Int) -> Bool {
 
 pub fn Plan.new(take song: Song) -> Plan {
   claim result.board.song == old song
+  claim result.history.size == 0
   claim every count in result.misfits { count == 0 }
 
   zeros = List.filled(song.lines.size, 0)
@@ -115,7 +152,7 @@ pub fn Plan.setbacks(self) -> List<Setback?> {
 
 // Returns the questions that haven't been handed out yet. Call it first, and after each answer.
 pub fn Plan.new_questions(edit self) -> List<Question> {
-  claim @board == old @board and @misfits == old @misfits
+  claim @board == old @board and @misfits == old @misfits and @history == old @history
   claim @is_current()
   claim every line, slot in @board.timings {
     if slot is none { @covers(line) }
@@ -125,6 +162,9 @@ pub fn Plan.new_questions(edit self) -> List<Question> {
   stretches = @board.open_stretches()
   for done, stretch in stretches {
     invariant @board == old @board and @misfits == old @misfits and @strikes == old @strikes
+    invariant @history == old @history
+    invariant every known, work in earlier { work.is_backed_by(@history, known) }
+    invariant every known, work in @work { work.is_backed_by(@history, known) }
     invariant every known, work in earlier { work.seeks_no_repeat(@board, known) }
     invariant every known, work in @work {
       work.seeks_no_repeat(@board, known)
@@ -185,6 +225,8 @@ pub fn Plan.hear(edit self, question: Question, answer: Answer) {
 
   claim @board.song == old @board.song
 
+  claim if old @awaits(question) { @history == old @history + [Exchange { question, answer }] }
+
   // A late answer can't bring back a timing, or do anything else.
   claim if not old @awaits(question) { identical(self, old self) }
 
@@ -233,6 +275,7 @@ pub fn Plan.hear(edit self, question: Question, answer: Answer) {
 
   if not @awaits(question) { return }
 
+  @history = proof_only(@history + [Exchange { question, answer }])
   edit work = @work[question.stretch]
   if answer is :silence {
     work.silent.add(question.task)
@@ -248,6 +291,10 @@ pub fn Plan.hear(edit self, question: Question, answer: Answer) {
 
 fn Plan.hear_location(edit self, stretch: Stretch, line: Size, answer: Answer) {
   proved require Task.locate(line).seeks_no_repeat(@board, stretch)
+  proved require @history.has(Exchange {
+    question: Question { stretch, task: :locate(line) },
+    answer,
+  })
 
   edit work = @work[stretch]
   work.tried.add(line)
@@ -261,6 +308,9 @@ fn Plan.hear_location(edit self, stretch: Stretch, line: Size, answer: Answer) {
 
 // For when time is up: pins the lines that have been located, without waiting for the others.
 pub fn Plan.stop(edit self) {
+  claim @board.song == old @board.song and @history == old @history
+  claim every line, slot in old @board.timings { slot is none or @board.timings[line] == slot }
+
   for stretch in @work.keys() { @pin_sightings(stretch) }
 }
 
@@ -279,6 +329,8 @@ fn Plan.pin_sightings(edit self, stretch: Stretch) {
 }
 
 fn Plan.hear_alignment(edit self, stretch: Stretch, answer: Answer) {
+  proved require @history.has(Exchange { question: Question { stretch, task: :align }, answer })
+
   match answer {
     :heard(lines) => if not @board.fill(stretch, lines) { @count_bad_answer(stretch) }
     :setback(:bad_answer) => @count_bad_answer(stretch)

@@ -21,7 +21,24 @@ pub fn Aligner.new(url: Url, timeout: Duration) -> Aligner {
 
 pub data Query is Json { audio: Text, from_ms: Ms, to_ms: Ms, lines: List<Text> }
 
+// Whether this asks for the question's lines, in its window, of this song's recording.
+pub spec fn Query.asks(self, song: Song, question: Question) -> Bool {
+  stretch = question.stretch
+  (first, count) = match question.task {
+    :locate(line) => (line, 1)
+    :align => (stretch.first, stretch.end - stretch.first)
+  }
+
+  @audio == song.audio
+    and @from_ms == stretch.window.start
+    and @to_ms == stretch.window.end
+    and @lines.size == count
+    and every i, text in @lines { song.lines.get(first + i) is some(line) and text == line }
+}
+
 pub fn Query.new(song: Song, question: Question) -> Query {
+  claim result.asks(song, question)
+
   window = question.stretch.window
   Query { audio: song.audio, from_ms: window.start, to_ms: window.end, lines: question.lines(song) }
 }
@@ -33,7 +50,37 @@ data Alignment is Json { fits: Bool, lines: List<FoundLine> = [] }
 // left alone.
 pub data Reply { answer: Answer, trouble: Text? = none, pause: Duration = 0s }
 
+// Whether the answer is what the aligner said: the same times in the same order, or else a misfit.
+spec fn Alignment.says(self, answer: Answer) -> Bool {
+  if not @fits { return answer == :setback(:no_fit) }
+  answer is :heard(heard) and heard.size == @lines.size and every i, line in @lines {
+    heard[i].span.start == line.start_ms
+      and heard[i].span.end == line.end_ms
+      and heard[i].confidence == line.confidence
+  }
+}
+
+// A successful response that holds an alignment is passed on as it is. Nothing else can time a line
+// or cost an anchor.
+spec fn is_reading_of(answer: Answer, sent: web.SendResult) -> Bool {
+  if sent is :response(response)
+      and 200 <= response.status <= 299
+      and response.json() succeeds
+      and response.parse_json<Alignment>() returns alignment {
+    alignment.says(answer)
+  } else {
+    answer is :silence | :setback(:bad_answer | :refused)
+  }
+}
+
 pub fn Aligner.ask(self, query: Query) -> Reply {
+  claim before web.Client.send(_, _, call) {
+    call.body is :json(body) and body == json.encode(query)
+  }
+
+  claim web.Client.send.calls.size == 1
+  claim any web.Client.send(_, _, _) returned sent { is_reading_of(result.answer, sent) }
+
   call = web.Request { method: "POST", body: :json(json.encode(query)), effect: :reads }
   sent = @api.send("/align", call)
   match sent {

@@ -19,6 +19,8 @@ pub fn time_album(
   max_calls: Int,
   time_limit: Duration,
 ) -> List<Plan> {
+  claim never uses Jobs.report except [do_job]
+
   with Jobs = Schedule.new(album), Warnings = Set<Text>() {
     // A call may still be open for a stretch whose anchor was withdrawn. Nobody waits for it.
     tasks.limit_waits(
@@ -45,6 +47,15 @@ fn wait_for_job() -> tasks.Next<Job> {
 }
 
 fn do_job(album: Album, aligner: Aligner, job: Job) {
+  // The aligner is asked this job's question about this job's song, and its answer is reported
+  // unchanged, for the same job.
+  claim before Aligner.ask(_, query) { query.asks(album.songs[job.song], job.question) }
+  claim before Jobs.report(reported, answer, _) {
+    reported == job and any Aligner.ask(_, _) returned reply { answer == reply.answer }
+  }
+
+  claim after Aligner.ask(_, _) returned reply { reply.answer is :silence or Jobs.report called }
+
   reply = aligner.ask(Query.new(album.songs[job.song], job.question))
 
   // A call that was ended from this side says nothing about the aligner.

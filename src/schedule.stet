@@ -2,7 +2,7 @@
 // told the time, and uses no ports.
 import backoff
 import ./album { Album }
-import ./plan { Answer, Plan, Question }
+import ./plan { Answer, Exchange, Plan, Question }
 
 const first_retry_delay = 250ms
 const max_retry_delay = 10s
@@ -19,6 +19,8 @@ pub type Schedule {
   resting: Heap<Retry> = Heap(),
   paused_until: MonotonicTime = MonotonicTime.distant_past(),
 }
+  // So whatever a plan awaits, it can take in.
+  claim every plan in @plans { plan.is_current() }
 
 // Earlier songs go first, so that a short deadline leaves whole songs and not scraps of every one.
 // Retries go last, so that a song on which the aligner keeps failing can't starve the others.
@@ -29,19 +31,35 @@ fn is_more_urgent(a: Job, b: Job) -> Bool {
 fn is_due_sooner(a: Retry, b: Retry) -> Bool { a.due < b.due }
 
 pub fn Schedule.new(album: Album) -> Schedule {
-  var schedule = Schedule { plans: album.songs.map(song => Plan.new(song)) }
-  for song in 0..album.songs.size { schedule.queue_new_questions(song) }
-  schedule
+  claim result.plans.size == album.songs.size
+  claim every i, plan in result.plans {
+    plan.board.song == album.songs[i] and plan.history.size == 0
+  }
+
+  var plans = List<Plan>(), ready = Heap<Job>()
+  for index, song in album.songs {
+    invariant plans.size == index
+    invariant every i, plan in plans {
+      plan.board.song == album.songs[i] and plan.history.size == 0 and plan.is_current()
+    }
+
+    var plan = Plan.new(song)
+    queue(edit ready, index, plan.new_questions())
+    plans.push(plan)
+  }
+
+  Schedule { plans, ready }
 }
 
-fn Schedule.queue_new_questions(edit self, song: Size) {
-  for question in @plans[song].new_questions() {
-    @ready.push(Job { song, question }, is_more_urgent)
-  }
+fn queue(edit ready: Heap<Job>, song: Size, questions: [Question]) {
+  for question in questions { ready.push(Job { song, question }, is_more_urgent) }
 }
 
 // Hands out a job, whose answer has to be passed to `report`.
 pub fn Schedule.next(edit self, now: MonotonicTime) -> Turn {
+  claim identical(@plans, old @plans)
+  claim if result is :ask(job) { @plans[job.song].awaits(job.question) }
+
   if now < @paused_until { return :wait(@paused_until - now) }
 
   while @resting.peek() is some(retry) and retry.due <= now {
@@ -57,8 +75,27 @@ pub fn Schedule.next(edit self, now: MonotonicTime) -> Turn {
 }
 
 pub fn Schedule.report(edit self, job: Job, answer: Answer, now: MonotonicTime) {
-  @plans[job.song].hear(job.question, answer)
-  @queue_new_questions(job.song)
+  // The answer goes to its own song, along with its own question, and to no other.
+  claim @plans.size == (old @plans).size
+  claim every song, plan in @plans {
+    before = (old @plans)[song]
+    if song == job.song {
+      plan.board.song == before.board.song
+        and plan.history
+          == before.history
+            + if before.awaits(job.question) {
+              [Exchange { question: job.question, answer }]
+            } else {
+              []
+            }
+    } else {
+      identical(plan, before)
+    }
+  }
+
+  edit plan = @plans[job.song]
+  plan.hear(job.question, answer)
+  queue(edit @ready, job.song, plan.new_questions())
   if answer is :silence {
     failures = job.failures + 1
     due = now + backoff.delay_after(failures, first_retry_delay, max_retry_delay)
@@ -73,7 +110,13 @@ pub fn Schedule.pause(edit self, until: MonotonicTime) { @paused_until = max(@pa
 pub fn Schedule.is_finished(self) -> Bool { @plans.all(plan => plan.is_finished()) }
 
 // Returns each song's plan, as far as it has got.
-pub fn Schedule.stop(edit self) -> List<Plan> {
-  for edit plan in @plans { plan.stop() }
-  @plans
+pub fn Schedule.stop(self) -> List<Plan> {
+  claim result.size == @plans.size
+  claim every song, plan in result {
+    plan.board.song == @plans[song].board.song and plan.history == @plans[song].history
+  }
+
+  var stopped = @plans
+  for edit plan in stopped { plan.stop() }
+  stopped
 }

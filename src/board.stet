@@ -421,6 +421,7 @@ pub fn Board.withdraw(edit self, anchor: Size) {
 pub fn Board.withdraw_all(edit self, anchors: [Size]) {
   require anchors.all(anchor => anchor_span(@timings, anchor) is not none)
   claim @song == old @song
+  claim if anchors.size == 0 { @timings == old @timings }
   claim every i in 0..@timings.size {
     if not anchors.has(i)
         and (old @timings)[i] is some(timing)
@@ -459,8 +460,11 @@ spec fn lost_only_orphans(before: [Timing?], after: [Timing?], duration: Ms) -> 
 fn discard_orphans(edit timings: [Timing?], duration: Ms) {
   claim lost_only_orphans(old timings, timings, duration)
   claim every slot in timings { not is_orphan(slot, timings, duration) }
+  claim timings == old timings or any slot in old timings { is_orphan(slot, old timings, duration) }
 
   while timings.any(slot => is_orphan(slot, timings, duration)) {
+    invariant timings == old timings
+      or any slot in old timings { is_orphan(slot, old timings, duration) }
     invariant lost_only_orphans(old timings, timings, duration)
 
     for line in 0..timings.size {

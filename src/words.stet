@@ -74,10 +74,22 @@ fn longest_shared_starts(items: [List<u8>]) -> List<Size> {
 
 // For each key, returns whether at least half of it is how other keys begin and end. That's true of
 // a chorus's line with one word changed, and doesn't rely on a language having spaces.
-pub fn near_repeats(keys: [Text]) -> List<Bool> {
+fn near_repeats(keys: [Text]) -> List<Bool> {
   starts = longest_shared_starts(keys.map(sung => copy sung.bytes))
   ends = longest_shared_starts(keys.map(sung => sung.bytes.reversed()))
   List.filled_by(keys.size, i => 2 * (starts[i] + ends[i]) >= keys[i].size)
+}
+
+// For each key, returns whether it has a twin: whether it repeats, or nearly does.
+pub fn twins(keys: [Text]) -> List<Bool> {
+  claim result.size == keys.size
+  claim every line in 0..keys.size {
+    if is_repeated(keys, line) { result[line] }
+  }
+
+  exact = repeats(keys)
+  near = near_repeats(keys)
+  List.filled_by(keys.size, i => exact[i] or near[i])
 }
 
 // For each key, returns whether another one contains it. Comparing every pair would keep a very

@@ -83,6 +83,7 @@ pub type Plan {
   pub readonly history: ProofOnly<List<Exchange>> = proof_only([]),
 }
   claim @misfits.size == @board.timings.size and @strikes.size == @board.timings.size
+  claim every stretch, _ in @work { stretch.end <= @board.timings.size }
 
   // **Nothing is made up.** Every time that's kept was given for that line, in that window.
   claim every line, slot in @board.timings {

@@ -2,7 +2,8 @@
 part proofs/review
 
 import json { Json }
-import ./board { Board, Timing }
+import ./board { Board, Span, Timing }
+import ./estimate { never_overlap }
 import ./plan { Plan, Setback, max_short_lines, min_confidence }
 import ./words
 
@@ -141,6 +142,44 @@ pub fn doubts(plan: Plan) -> List<Doubt?> {
     is_exposed = has_twin[line] and confirmed.timings[line] is none
     if found[line] is none and is_exposed { some(Doubt.unconfirmed) } else { found[line] }
   })
+}
+
+// Whether the lines are sung at these times, one after another, and the aligner makes no worse a
+// mistake than to take one for another. What it's sure of, in a short stretch, is where some line
+// is sung, and for a witness it's the right one. Any number of anchors and choruses may be wrong.
+pub spec fn only_mixes_lines_up(timings: [Timing?], twins: [Bool], sung: [Span]) -> Bool {
+  sung.size == timings.size
+    and twins.size == timings.size
+    and never_overlap(sung)
+    and every line, slot in timings {
+      if slot is some(timing) and not is_shaky(slot) {
+        if is_witness(slot, twins[line]) {
+          timing.heard.span == sung[line]
+        } else {
+          sung.has(timing.heard.span)
+        }
+      }
+    }
+}
+
+// **The harm that marks prevent.** A line that nobody is asked to listen to is timed as it's sung.
+pub proof fn an_unmarked_line_is_right(plan: Plan, sung: [Span]) {
+  require only_mixes_lines_up(plan.board.timings, words.twins(plan.board.keys), sung)
+  claim every line, doubt in doubts(plan) {
+    if doubt is none {
+      plan.board.timings[line] is some(timing) and timing.heard.span == sung[line]
+    }
+  }
+
+  twins = words.twins(plan.board.keys)
+  prove every line in 0..sung.size {
+    if not may_be_misplaced(plan.board.timings, twins, line) {
+      plan.board.timings[line] is some(timing) and timing.heard.span == sung[line]
+    }
+  } by {
+    is_not_early(plan.board, twins, sung, line)
+    is_not_late(plan.board, twins, sung, line)
+  }
 }
 
 // The doubt that a line raises by itself, whatever is around it.

@@ -26,3 +26,24 @@ proof fn doubt_has_a_source(timings: [Timing?], twins: [Bool]) {
   claim every line in 0..timings.size { not may_be_early(timings, twins, line) }
   claim every line in 0..timings.size { not may_be_late(timings, twins, line) }
 }
+
+// Each line of a sure run takes a later place than the one before it. So none is ahead of its own,
+// if the run goes back to a witness or to the song's start.
+proof fn is_not_early(board: Board, twins: [Bool], sung: [Span], line: Int) {
+  require only_mixes_lines_up(board.timings, twins, sung) and 0 <= line < sung.size
+  claim if not may_be_early(board.timings, twins, line) {
+    board.timings[line] is some(timing) and timing.heard.span.start >= sung[line].start
+  }
+
+  if line > 0 { is_not_early(board, twins, sung, line - 1) }
+}
+
+proof fn is_not_late(board: Board, twins: [Bool], sung: [Span], line: Int) {
+  require only_mixes_lines_up(board.timings, twins, sung) and 0 <= line < sung.size
+  decreases sung.size - line
+  claim if not may_be_late(board.timings, twins, line) {
+    board.timings[line] is some(timing) and timing.heard.span.start <= sung[line].start
+  }
+
+  if line + 1 < sung.size { is_not_late(board, twins, sung, line + 1) }
+}

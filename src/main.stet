@@ -49,6 +49,15 @@ fn check_output(out: cli.File, album_file: cli.File) {
 }
 
 fn deliver(sheet: Sheet, out: cli.File?) -> u8 {
+  proved require sheet.lists_its_passages()
+
+  // Once the lyrics are written, the exit code says whether any line is marked.
+  claim if io.save_or_print returned _ {
+    result == if sheet.has_a_mark() { 1 } else { 0 }
+  } else {
+    result == 3
+  }
+
   contents = sheet.to_json()
   io.save_or_print(out?.path(), add => add(contents)) catch e {
     // The aligner's work took time, so it's printed rather than thrown away.
@@ -69,6 +78,8 @@ fn deliver(sheet: Sheet, out: cli.File?) -> u8 {
 }
 
 fn run(options: Options) -> u8 {
+  claim result == 2 or any deliver(_, _) returned code { result == code }
+
   due = Clock.monotonic() + options.deadline
   record = read_album(options.album) catch e {
     return report(:could_not_start, "can't read the album: {e}")

@@ -46,6 +46,39 @@ spec fn marks_every_guess(lines: [TimedLine], timings: [Timing?]) -> Bool {
   }
 }
 
+// A line has the reason that the review gave it, and is called estimated just if it wasn't timed.
+spec fn has_labels(lines: [TimedLine], doubts: [Doubt?], timings: [Timing?]) -> Bool {
+  lines.size == doubts.size and lines.size == timings.size and every i, line in lines {
+    line.review == doubts[i]
+      and (line.source == :estimated) == (timings[i] is none)
+      and (line.source == :anchor) == (timings[i] is some(timing) and timing.is_anchor)
+  }
+}
+
+// The passage is a run of marked lines, with their times, and with their reasons and no others.
+spec fn Passage.sums_up(self, lines: [TimedLine]) -> Bool {
+  1 <= @first_line <= @last_line <= lines.size
+    and @start_ms == lines[@first_line - 1].start_ms
+    and @end_ms == lines[@last_line - 1].end_ms
+    and (every i in @first_line - 1..@last_line {
+      lines[i].review is some(doubt) and @reasons.has(doubt)
+    })
+    and every reason in @reasons {
+      any i in @first_line - 1..@last_line { lines[i].review == reason }
+    }
+}
+
+// Every marked line is in a passage. The passages are in order, with an unmarked line between each
+// two.
+spec fn are_passages_of(found: [Passage], lines: [TimedLine]) -> Bool {
+  (every passage in found { passage.sums_up(lines) })
+    and (every i in 1..found.size { found[i - 1].last_line + 1 < found[i].first_line })
+    and every i, line in lines {
+      line.review is none
+        or any passage in found { passage.first_line <= i + 1 <= passage.last_line }
+    }
+}
+
 fn source_of(slot: Timing?) -> Source {
   timing = slot else return :estimated
   if timing.is_anchor { :anchor } else { :aligned }
@@ -54,6 +87,7 @@ fn source_of(slot: Timing?) -> Source {
 fn timed_lines(plan: Plan) -> List<TimedLine> {
   claim is_timing_of(result, plan.board.song)
   claim marks_every_guess(result, plan.board.timings)
+  claim has_labels(result, review.doubts(plan), plan.board.timings)
 
   spans = estimate.all_spans(plan.board)
   doubts = review.doubts(plan)
@@ -67,8 +101,17 @@ fn timed_lines(plan: Plan) -> List<TimedLine> {
 }
 
 fn passages(lines: [TimedLine]) -> List<Passage> {
+  claim are_passages_of(result, lines)
+
   var found = List<Passage>()
   for index, line in lines {
+    invariant every passage in found { passage.sums_up(lines) and passage.last_line <= index }
+    invariant every i in 1..found.size { found[i - 1].last_line + 1 < found[i].first_line }
+    invariant every i in 0..index {
+      lines[i].review is none
+        or any passage in found { passage.first_line <= i + 1 <= passage.last_line }
+    }
+
     doubt = line.review else continue
     if edit found.last() is some(passage) and passage.last_line == index {
       passage.last_line = index + 1
@@ -106,10 +149,32 @@ pub fn Sheet.new(album: Album, plans: [Plan]) -> Sheet {
   claim result.songs.size == album.songs.size
   claim every i, song in result.songs { is_timing_of(song.lines, album.songs[i]) }
   claim every i, song in result.songs { marks_every_guess(song.lines, plans[i].board.timings) }
+  claim every i, song in result.songs {
+    has_labels(song.lines, review.doubts(plans[i]), plans[i].board.timings)
+  }
+
+  claim result.lists_its_passages()
+  claim every i, song in result.songs {
+    song.title == album.songs[i].title and song.audio == album.songs[i].audio
+  }
 
   Sheet { title: album.title, songs: plans.map(plan => timed_song(plan)) }
 }
 
-pub fn Sheet.passage_count(self) -> Int { @songs.sum(song => song.passages_to_review.size) }
+pub spec fn Sheet.lists_its_passages(self) -> Bool {
+  every song in @songs { are_passages_of(song.passages_to_review, song.lines) }
+}
+
+pub spec fn Sheet.has_a_mark(self) -> Bool {
+  any song in @songs {
+    any line in song.lines { line.review is not none }
+  }
+}
+
+pub fn Sheet.passage_count(self) -> Int {
+  claim if @lists_its_passages() { (result != 0) == @has_a_mark() }
+
+  @songs.sum(song => song.passages_to_review.size)
+}
 
 pub fn Sheet.to_json(self) -> Text { json.pretty(json.encode(self)) + "\n" }

@@ -64,6 +64,18 @@ test "there's a passage for each run of marked lines" {
   ]
 }
 
+// The proofs stop at the Sheet, and reading it back as one wouldn't notice a renamed field.
+test "the JSON has the names that README.md gives" {
+  song = Song { title: "Tide", audio: "tide.wav", duration_ms: 900, lines: ["Hold \"on\""] }
+  written = sheet_of(Plan.new(song)).to_json()
+  expect written.lines().map(line => Text(line.trim())).join("").replace(": ", ":")
+    == `{"title":"Harbor","songs":[{"title":"Tide","audio":"tide.wav","lines":[{`
+      + `"text":"Hold \"on\"","start_ms":0,"end_ms":900,"source":"estimated","review":"out_of_time"`
+      + `}],"passages_to_review":[{`
+      + `"first_line":1,"last_line":1,"start_ms":0,"end_ms":900,"reasons":["out_of_time"]`
+      + `}],"withdrawn_anchors":[]}]}`
+}
+
 // Half of these answers are right. The others are any of the ways to be wrong.
 fn wild_answer(recording: Recording, question: Question, edit rng: random.Rng) -> Answer {
   if rng.chance(0.5) { return recording.answer(question) }

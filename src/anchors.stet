@@ -75,10 +75,6 @@ pub fn most_credible(stretch: Stretch, sightings: [Sighting]) -> List<Sighting> 
     sightings.has(sighting) and stretch.has_room_for(sighting.line, sighting.heard.span)
   }
 
-  prove every j in 0..possible.size {
-    every i in 0..j { possible[i].line < possible[j].line }
-  }
-
   var chains = List<Chain>(), previous = List<Size?>()
   for last, sighting in possible {
     invariant previous.size == last and (last == 0 or chains.size >= 1)

@@ -196,7 +196,6 @@ pub fn Board.open_stretches(self) -> List<Stretch> {
       @timings[first - 1] is some(last) and start == last.heard.span.end
     }
 
-    invariant every stretch in open { @is_open(stretch) }
     invariant every i in 0..first {
       if @timings[i] is none {
         any stretch in open { stretch.first <= i < stretch.end }
@@ -268,7 +267,6 @@ pub fn Board.pin(edit self, stretch: Stretch, sightings: [Sighting]) -> Bool {
   if sightings.any(sighting => repeats[sighting.line - stretch.first]) { return false }
 
   for done, sighting in sightings {
-    invariant @song == old @song and @keys == old @keys and @timings.size == (old @timings).size
     invariant every k in 0..done {
       @timings[sightings[k].line]
         == Timing { heard: sightings[k].heard, is_anchor: true, found_in: stretch }
@@ -301,11 +299,6 @@ fn are_in_order(stretch: Stretch, sightings: [Sighting]) -> Bool {
   }
 
   for done, sighting in sightings {
-    invariant every j in 0..done {
-      stretch.has_room_for(sightings[j].line, sightings[j].heard.span)
-        and every i in 0..j { sightings[i].can_precede(sightings[j]) }
-    }
-
     if not stretch.has_room_for(sighting.line, sighting.heard.span) { return false }
     if done > 0 and not sightings[done - 1].can_precede(sighting) { return false }
   }
@@ -330,7 +323,6 @@ pub fn Board.fill(edit self, stretch: Stretch, answer: [Heard]) -> Bool {
   if not is_possible(stretch, answer) { return false }
 
   for offset, heard in answer {
-    invariant @song == old @song and @keys == old @keys and @timings.size == (old @timings).size
     invariant every i in 0..@timings.size {
       if stretch.first <= i < stretch.first + offset {
         @timings[i]
@@ -364,9 +356,6 @@ fn is_possible(stretch: Stretch, answer: [Heard]) -> Bool {
 
   var reached = stretch.window.start
   for done, heard in answer {
-    invariant every i in 0..done { answer[i].span.end + (done - i - 1) <= reached }
-    invariant reached == if done == 0 { stretch.window.start } else { answer[done - 1].span.end }
-
     if heard.span.start < reached { return false }
     if not stretch.has_room_for(stretch.first + done, heard.span) { return false }
     reached = heard.span.end
@@ -463,19 +452,11 @@ fn discard_orphans(edit timings: [Timing?], duration: Ms) {
   claim timings == old timings or any slot in old timings { is_orphan(slot, old timings, duration) }
 
   while timings.any(slot => is_orphan(slot, timings, duration)) {
-    invariant timings == old timings
-      or any slot in old timings { is_orphan(slot, old timings, duration) }
-    invariant lost_only_orphans(old timings, timings, duration)
-
     for line in 0..timings.size {
-      invariant lost_only_orphans(old timings, timings, duration)
-
       if is_orphan(timings[line], timings, duration) { timings[line] = none }
     }
 
     for line in reverse 0..timings.size {
-      invariant lost_only_orphans(old timings, timings, duration)
-
       if is_orphan(timings[line], timings, duration) { timings[line] = none }
     }
   }

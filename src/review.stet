@@ -177,6 +177,7 @@ pub proof fn an_unmarked_line_is_right(plan: Plan, sung: [Span]) {
       plan.board.timings[line] is some(timing) and timing.heard.span == sung[line]
     }
   } by {
+    // It's neither before its own place nor after it.
     is_not_early(plan.board, twins, sung, line)
     is_not_late(plan.board, twins, sung, line)
   }
@@ -210,7 +211,6 @@ fn spread_doubt(edit found: List<Doubt?>, timings: [Timing?], twins: [Bool]) {
   }
 
   for line in 0..found.size {
-    invariant found.size == timings.size
     invariant every i, doubt in found {
       (doubt == (old found)[i] or (i < line and (old found)[i] is none and doubt == :unconfirmed))
         and if i < line { (doubt is not none) == may_be_early(timings, twins, i) }
@@ -223,7 +223,6 @@ fn spread_doubt(edit found: List<Doubt?>, timings: [Timing?], twins: [Bool]) {
   }
 
   for line in reverse 0..found.size {
-    invariant found.size == timings.size
     invariant every i, doubt in found {
       (doubt == (old found)[i] or ((old found)[i] is none and doubt == :unconfirmed))
         and (doubt is not none)

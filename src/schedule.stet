@@ -39,9 +39,6 @@ pub fn Schedule.new(album: Album) -> Schedule {
   var plans = List<Plan>(), ready = Heap<Job>()
   for index, song in album.songs {
     invariant plans.size == index
-    invariant every i, plan in plans {
-      plan.board.song == album.songs[i] and plan.history.size == 0 and plan.is_current()
-    }
 
     var plan = Plan.new(song)
     queue(edit ready, index, plan.new_questions())

@@ -78,7 +78,15 @@ fn deliver(sheet: Sheet, out: cli.File?) -> u8 {
 }
 
 fn run(options: Options) -> u8 {
-  claim result == 2 or any deliver(_, _) returned code { result == code }
+  claim before deliver(sheet, _) {
+    any Sheet.new(_, _) returned made { sheet == made }
+  }
+
+  claim if deliver called {
+    any deliver(_, _) returned code { result == code }
+  } else {
+    result == 2
+  }
 
   due = Clock.monotonic() + options.deadline
   record = read_album(options.album) catch e {
@@ -110,6 +118,8 @@ fn run(options: Options) -> u8 {
 }
 
 fn main() -> u8 {
+  claim every run(_) returned code { result == code }
+
   options = cli.read<Options>("pin-lyrics") catch e { return cli.report(e) }
 
   // The runner reports failed calls itself, without a line for each retry.

@@ -47,11 +47,15 @@ spec fn marks_every_guess(lines: [TimedLine], timings: [Timing?]) -> Bool {
 }
 
 // A line has the reason that the review gave it, and is called estimated just if it wasn't timed.
-spec fn has_labels(lines: [TimedLine], doubts: [Doubt?], timings: [Timing?]) -> Bool {
+// Otherwise it has the board's times, even if it's marked.
+spec fn reports_faithfully(lines: [TimedLine], doubts: [Doubt?], timings: [Timing?]) -> Bool {
   lines.size == doubts.size and lines.size == timings.size and every i, line in lines {
     line.review == doubts[i]
       and (line.source == :estimated) == (timings[i] is none)
       and (line.source == :anchor) == (timings[i] is some(timing) and timing.is_anchor)
+      and if timings[i] is some(timing) {
+        line.start_ms == timing.heard.span.start and line.end_ms == timing.heard.span.end
+      }
   }
 }
 
@@ -87,7 +91,7 @@ fn source_of(slot: Timing?) -> Source {
 fn timed_lines(plan: Plan) -> List<TimedLine> {
   claim is_timing_of(result, plan.board.song)
   claim marks_every_guess(result, plan.board.timings)
-  claim has_labels(result, review.doubts(plan), plan.board.timings)
+  claim reports_faithfully(result, review.doubts(plan), plan.board.timings)
 
   spans = estimate.all_spans(plan.board)
   doubts = review.doubts(plan)
@@ -150,7 +154,7 @@ pub fn Sheet.new(album: Album, plans: [Plan]) -> Sheet {
   claim every i, song in result.songs { is_timing_of(song.lines, album.songs[i]) }
   claim every i, song in result.songs { marks_every_guess(song.lines, plans[i].board.timings) }
   claim every i, song in result.songs {
-    has_labels(song.lines, review.doubts(plans[i]), plans[i].board.timings)
+    reports_faithfully(song.lines, review.doubts(plans[i]), plans[i].board.timings)
   }
 
   claim result.lists_its_passages()

@@ -9,6 +9,14 @@
   whatever their case, spacing and punctuation.
 - **Is a blank line a line?** Nobody sings it, so it can't be timed. An album that has one is
   refused, and the message names it.
+- **Does a squeezed stretch "fit"?** An aligner may force lines into a window with a low confidence,
+  and not say that they don't fit. Here that costs no anchor. The lines are kept and marked, and so
+  are the anchors beside them.
+- **How much listening is too much?** Two wrong anchors side by side can't be told from two right
+  ones, so doubt passes along a whole run of anchors. A line that isn't sung is surrounded by lines
+  that were found one at a time, and its passage can then be a dozen lines or more.
+- **When is a line nearly a repeat?** Here, when at least half of it is how other lines begin and end.
+  That's a guess. Such a line can't vouch for its neighbors, but it may still be a first anchor.
 
 ## Rules that must always hold
 1. Every line comes back, with its exact text, in its order.
@@ -18,7 +26,8 @@
 4. When an anchor is withdrawn, every timing that depended on it goes too, and an answer that was
    still on its way can't bring one back.
 5. A guess is never passed off as a timing: each line that the aligner didn't time, or wasn't sure
-   of, is marked for a human ear.
+   of, is marked for a human ear. Nor does a guess vouch for an anchor or a chorus beside it, or
+   one of those for the next.
 6. The lyrics are delivered at the deadline, whatever the aligner does.
 
 ## Other rules
@@ -37,6 +46,8 @@
   trouble is mentioned once on standard error.
 - Earlier songs go first, so a short deadline leaves whole songs. Retries go behind new questions.
 - Untimed lines share the gap between their timed neighbors evenly.
-- At the deadline the calls stop, and the lyrics are then written, which takes a moment more.
+- At the deadline the calls stop, and the lyrics are then written, which takes a moment more. Reading
+  the album and choosing a round's anchors aren't interrupted either. For 50,000 lines, all of that
+  comes to about half a second at most.
 - `--out` can't be the album. If it can't be saved, the lyrics are printed, and the exit code is 3.
 - After a signal, the program delivers and then ends by that signal, unless the delivery failed.

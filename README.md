@@ -71,21 +71,55 @@ The answer is `{"fits": false}`, or has an item for each line, with a confidence
 
 ## What's proved, and what's tested
 
-Proved, whatever the aligner answers and whenever the run stops:
+### Proved
+These hold whatever the aligner answers, and whenever the run stops.
+
+**The lines**
 - Every line comes back with its exact text, in its order. It ends after it starts, inside the song,
   and overlaps no other line.
-- No line that's written twice in a song is a first anchor. That a change of case or punctuation
-  still counts as a repeat is only tested.
+- A line that isn't `estimated` has the times that an answer gave for that line, in the window that
+  it was found in. Each query has its own song's recording, lines and window. Its response is read
+  without a change, and goes to that song and no other.
+
+**Anchors**
+- No line that's written twice in a song is a first anchor, and no line is sought as an anchor in a
+  stretch where it repeats. That a change of case or punctuation still counts as a repeat is only
+  tested.
 - Withdrawing an anchor discards every timing that depended on it, directly or through other
-  anchors, and no others. No timing is ever held without the anchors that it was found between.
-- A line is left unmarked only if it has the times that were accepted for it, with a confidence of at
-  least 60. Reading those from the aligner's reply is only tested.
+  anchors, and no others. No timing is ever held without the anchors that it was found between, and
+  an answer that's no longer awaited changes nothing.
+- An awaited alignment is taken if its lines are in order and inside the window. A sure sighting is
+  kept, and if it's the last of its round and leaves room for the other lines, the stretch gets an
+  anchor. Which lines are sought, and which sightings win, is only tested.
+- A stretch that's said not to fit costs one of its anchors, unless it has none or one of its lines
+  has been in three misfits already. No other answer costs a timing. Which anchor goes is only tested.
 
-Those proofs cover the album once it's been read, up to the point where the result is written as
-JSON. That each song's timings are matched with the right song is checked on every run.
+**Marks**
+- A line has one of the four reasons for an estimate just if it wasn't timed. Which of the four is
+  only tested. `low_confidence` and `long_stretch` are given just as the table says, and a line for
+  which both hold gets the first.
+- Every line that the rule for `unconfirmed` names is marked. No other line is, unless it has a twin,
+  and a song with none of the other reasons has no marks at all. A line that repeats has a twin, but
+  finding the lines that nearly repeat is only tested.
+- The passages are exactly the runs of marked lines, with their times and reasons.
+- Once the lyrics are written, the exit code is 1 if any line is marked and 0 if none is, unless a
+  signal ends the program. If they couldn't be written, it's 3.
 
-Only tested, with generated songs and answers, a simulated network with faults, and the built
-program: that good answers are accepted and give the right times, the choice of anchors and of which
-to withdraw, the other review reasons and the passages, retries, the limit on open calls, the
-deadline, signals, and reading and writing files. Nothing can catch an answer that's wrong, confident
-and fits with its neighbors.
+One more proof assumes something of the aligner: **an unmarked line is timed as it's sung,** however
+many anchors and choruses were mixed up. It assumes that the song's lines are sung once each, in
+order, that a sure answer in a short stretch or for an anchor has the times of one of them, and that a
+line without a twin is in its own place if it was aligned along with others. So it says nothing about
+a chorus that's sung more often than it's written, or a sure answer that lands on an instrumental.
+Nothing catches those if they fit with their neighbors.
+
+### Where the proofs stop
+They start from the album once it's been read, and from the JSON library's reading of a response.
+They end where the result is written as JSON. Each is about one step, such as making a call or taking
+in an answer. That the workers run those steps for every question, and come to an end, is only tested.
+That the songs delivered are the album's, in its order, is checked on every run.
+
+### Only tested
+With generated songs and answers, a simulated network with faults, and the built program: that a good
+aligner gets every line timed, the list of withdrawn anchors, retries, the limit on open calls, signals,
+the JSON's names, reading and writing files, and the deadline. The built program has to deliver an
+album within 0.5 s of its deadline, and a song of 50,000 lines within 1 s.

@@ -1,5 +1,5 @@
 // What's known of one song's timing. Every answer from the aligner has to get past this module,
-// which refuses any that would break a rule, so the code that plans the questions needs no proofs.
+// which refuses any that would break a rule, and takes all the others.
 import ./album { Ms, Song }
 import ./words
 

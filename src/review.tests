@@ -108,3 +108,24 @@ test "a chorus's line with a word changed doesn't vouch for the lines after it" 
   expect recording.missed_by(plan).last_items(7) == [13, 14, 15, 16, 17, 18, 19]
   expect doubts(plan)[11..].all(doubt => doubt == :unconfirmed)
 }
+
+// Lines 16 and 17 are heard a chorus early, and the lines before them can't be found.
+test "a chorus's line with words added at both ends is marked if it's in the wrong chorus" {
+  var recording = record("VCVCC")
+  for (line, text) in [(16, "Oh, chorus, part 0, all night"), (17, "And chorus, part 1, yeah")] {
+    recording.originals[text] = recording.song.lines[line]
+    recording.song.lines[line] = text
+  }
+
+  plan = work_through(
+    recording.song,
+    _ => 0,
+    question => match question.task {
+      :locate(line) if line is 0 | 11 | 16 => recording.answer(question)
+      :align if question.stretch.first == 17 => recording.answer(question)
+      else => if question.stretch.size() > 4 { :setback(:no_fit) } else { :setback(:refused) }
+    },
+  )
+  expect plan.board.timings[17]?.heard.span == recording.sung[13]
+  expect doubts(plan)[17] == :unconfirmed
+}

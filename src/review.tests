@@ -76,7 +76,7 @@ test "a wrong anchor doesn't confirm the wrong anchor beside it" {
   var recording = record("VCVCC")
   recording.on_misfit = :squeezes_all
   recording.song.lines[11] = "The last line of the verse, and the longest"
-  recording.change_a_word(12)
+  recording.reword(12, :middle)
   recording.mishear(11, 3, 80)
   recording.mishear(12, 4, 80)
 

@@ -1,7 +1,7 @@
 import random
 import ./board { Heard, Span }
 import ./plan { Answer, Question }
-import ./studio { Misfit, Recording, record, work_through }
+import ./studio { Misfit, Recording, Rewording, record, work_through }
 
 fn sheet_of(plan: Plan) -> Sheet {
   Sheet.new(Album { title: "Harbor", songs: [plan.board.song] }, [plan])
@@ -141,7 +141,7 @@ test "if lines are misheard and time runs out, an unmarked line is still right" 
   }
 }
 
-// Some chorus lines have a word changed. Up to three pairs of lines side by side are misheard side
+// Some chorus lines are reworded. Up to three pairs of lines side by side are misheard side
 // by side, so that they agree.
 fn treacherous_recording(edit rng: random.Rng) -> Recording {
   var recording =
@@ -152,7 +152,7 @@ fn treacherous_recording(edit rng: random.Rng) -> Recording {
 
   for line in 0..size {
     if recording.song.lines[line].starts_with("Chorus") and rng.chance(0.15) {
-      recording.change_a_word(line)
+      recording.reword(line, Rewording.all[rng.below(4)])
     }
   }
 

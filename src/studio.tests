@@ -48,10 +48,18 @@ pub fn Recording.mishear(edit self, line: Size, place: Size, confidence: Percent
   @decoys[@song.lines[line]] = Heard { span: @sung[place], confidence }
 }
 
-// Changes a word of a chorus's line, so that it no longer repeats but still sounds like the others.
-pub fn Recording.change_a_word(edit self, line: Size) {
+pub type Rewording = middle | start | end | both_ends
+
+// Changes a chorus's line, so that it no longer repeats but still sounds like the others.
+pub fn Recording.reword(edit self, line: Size, place: Rewording) {
   original = Text(@song.lines[line])
-  changed = original.replace("part", "piece {line}")
+  changed = match place {
+    :middle => original.replace("part", "piece {line}")
+    :start => "{line}, oh, {original}"
+    :end => "{original}, yeah {line}"
+    :both_ends => "{line}, oh, {original}, no {line}"
+  }
+
   @originals[changed] = original
   @song.lines[line] = changed
 }

@@ -55,3 +55,19 @@ test "the keys that are contained in another are those that comparing every pair
     expect is_contained == (keys.count(other => other.contains(keys[i])) > 1)
   }
 }
+
+type Words = List<Letter> where it.size >= 6
+
+test "two lines are twins if half of each is the same words, whatever comes before and after" (
+  kept: Words,
+  added: [List<Letter>; 4],
+  others: List<List<Letter>>,
+) {
+  reworded = [0, 2].map(i => {
+    before = added[i].first_items(kept.size)
+    after = added[i + 1].first_items(kept.size - before.size)
+    (copy before) + kept + (copy after)
+  })
+
+  expect twins(keys_of(reworded + others))[..2] == [true, true]
+}

@@ -15,7 +15,7 @@
 - **How much listening is too much?** Two wrong anchors side by side can't be told from two right
   ones, so doubt passes along a whole run of anchors. A line that isn't sung is surrounded by lines
   that were found one at a time, and its passage can then be a dozen lines or more.
-- **When is a line nearly a repeat?** Here, when at least half of it is how other lines begin and end.
+- **When is a line nearly a repeat?** Here, when at least half of it is found in other lines.
   That's a guess. Such a line can't vouch for its neighbors, but it may still be a first anchor.
 
 ## Rules that must always hold

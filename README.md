@@ -53,10 +53,11 @@ found so far.
 | `long_stretch` | It was aligned among more than 8 lines, with no anchor to divide them. |
 | `unconfirmed` | It may have been heard in the wrong place, and its neighbors can't vouch for it. See below. |
 
-A line has a *twin* if it repeats, or if at least half of it is how other lines begin and end, as in
-a chorus with one word changed. It's *mistakable* if it has a twin, or was sought alone, as an anchor
-is. A mistakable line is `unconfirmed` if only mistakable lines lie between it and a line with another
-reason. So is a line with a twin that depends on an anchor that's marked.
+A line has a *twin* if it repeats, or if at least half of it is found in other lines, as in a chorus
+with words changed or added. What counts is how they begin and end, and any run of six letters. A line
+is *mistakable* if it has a twin, or was sought alone, as an anchor is. A mistakable line is
+`unconfirmed` if only mistakable lines lie between it and a line with another reason. So is a line
+with a twin that depends on an anchor that's marked.
 
 ## The aligner's API
 

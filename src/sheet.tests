@@ -13,7 +13,7 @@ test "the sheet has each line, and lines that were found one at a time share the
 
   song = sheet_of(recording.solve()).songs[0]
   expect song.lines[3] == TimedLine {
-    text: "Verse 003, la la la la 003",
+    text: recording.song.lines[3],
     start_ms: 17_000,
     end_ms: 20_000,
     source: :anchor,
@@ -21,7 +21,7 @@ test "the sheet has each line, and lines that were found one at a time share the
   }
 
   expect song.lines[7] == TimedLine {
-    text: "Verse 007, la la la la 007",
+    text: recording.song.lines[7],
     start_ms: 32_000,
     end_ms: 42_000,
     source: :estimated,
@@ -50,7 +50,7 @@ test "there's a passage for each run of marked lines" {
 
   song = sheet_of(plan).songs[0]
   expect song.lines[5] == TimedLine {
-    text: "Verse 005, la la la la 005",
+    text: recording.song.lines[5],
     start_ms: 25_000,
     end_ms: 28_000,
     source: :aligned,

@@ -1,4 +1,5 @@
 // Made-up recordings whose true times are known, and an aligner that listens to them.
+import random
 import ./album { Line, Song }
 import ./board { Heard, Percent, Span }
 import ./plan { Answer, Plan, Question }
@@ -23,6 +24,13 @@ pub data Recording {
 // What the aligner does with lines that don't fit. It gives a squeezed line a low confidence.
 pub type Misfit = says_so | squeezes_all | squeezes_the_rest
 
+// Sixteen letters that no other line has, so that one verse doesn't nearly repeat another.
+fn made_up_words(line: Size) -> Text {
+  var rng = random.new(u64(line)), letters = ""
+  for _ in 0..16 { letters.push_char(Char(u8('a' + rng.below(26)))) }
+  letters
+}
+
 // Each letter of the form is a section of four lines. "C" is the chorus, "B" the bridge, and each
 // "V" a new verse. After an intro of 5 s, a line begins every 4 s and lasts for 3 s.
 pub fn record(form: Str) -> Recording {
@@ -34,7 +42,7 @@ pub fn record(form: Str) -> Recording {
       lines.push(match kind {
         'C' => "Chorus, part {part}"
         'B' => "Bridge, part {part}"
-        else => "Verse {number}, la la la la {number}"
+        else => "Verse {number}, {made_up_words(lines.size)}"
       })
     }
   }

@@ -56,28 +56,41 @@ pub fn repeats(keys: [Text]) -> List<Bool> {
   found
 }
 
-// For each item, returns the most bytes that another one begins with too.
-fn longest_shared_starts(items: [List<u8>]) -> List<Size> {
-  var longest = List<Size>.filled(items.size, 0)
+// Lines that share fewer letters in a row than this do so by chance.
+const run_size = 6
 
-  // In sorted order, an item has the most in common with one of its two neighbors.
-  order = List.filled_by(items.size, i => i).sorted_by(i => items[i][..])
-  for place in 1..order.size {
-    (a, b) = (order[place - 1], order[place])
-    shared = items[a].common_prefix(items[b]).size
-    longest[a] = max(longest[a], shared)
-    longest[b] = shared
+// Returns each run of letters in the key, in order. It's padded at both ends, so that two keys
+// also share a run if they begin alike, or end alike. For speed a run is a number, with the low
+// ten bits of each letter. Those tell an alphabet's letters apart, and a clash can only add a twin.
+fn runs(sung: Str) -> List<u64> {
+  var found = List<u64>(), run: u64 = 0
+  for char in (Text(sung) + " ".repeat(run_size - 1)).chars {
+    run = ((run <<% 10) | u64(Int(char) % 1024)) % (1 << (10 * run_size))
+    found.push(run)
   }
 
-  longest
+  found
 }
 
-// For each key, returns whether at least half of it is how other keys begin and end. That's true of
-// a chorus's line with one word changed, and doesn't rely on a language having spaces.
+// For each key, returns whether at least half of its letters are in runs that other keys have too.
+// That's true of a chorus's line with words changed or added, in a language with spaces or without.
 fn near_repeats(keys: [Text]) -> List<Bool> {
-  starts = longest_shared_starts(keys.map(sung => copy sung.bytes))
-  ends = longest_shared_starts(keys.map(sung => sung.bytes.reversed()))
-  List.filled_by(keys.size, i => 2 * (starts[i] + ends[i]) >= keys[i].size)
+  var first_user = Map<u64, Size>(), shared = Set<u64>()
+  for line, sung in keys {
+    for run in runs(sung) {
+      if first_user.get_or_insert(run, line) != line { shared.add(run) }
+    }
+  }
+
+  keys.map(sung => {
+    var letters = List.filled(sung.char_count(), 0)
+    for last, run in runs(sung) {
+      if not shared.has(run) { continue }
+      for i in max(last + 1 - run_size, 0)..min(last + 1, letters.size) { letters[i] = 1 }
+    }
+
+    2 * letters.sum() >= letters.size
+  })
 }
 
 // For each key, returns whether it has a twin: whether it repeats, or nearly does.

@@ -7,6 +7,8 @@ test "a line with a word changed, added or dropped nearly repeats, and so does t
     "There's a lamp still glowing",
     "Oh, there's a lamp still burning",
     "There's a lamp burning",
+    "Oh, there's a lamp still burning, yeah",
+    "And a lamp still burns",
   )
   expect near_repeats_among(["There's a lamp still burning", "Nobody will call", changed])
     == [true, false, true]
@@ -34,16 +36,23 @@ test "the keys that nearly repeat are those that comparing every pair finds" (
 ) {
   keys = keys_of(spellings)
   for i, is_near in near_repeats(keys) {
-    var start = 0, end = 0
-    for j, other in keys {
-      if j == i { continue }
-      for size in 0..=keys[i].size {
-        if other.starts_with(keys[i].first_bytes(size)) { start = max(start, size) }
-        if other.ends_with(keys[i].last_bytes(size)) { end = max(end, size) }
+    sung = keys[i]
+    others = keys[..i] + keys[i + 1..]
+    var shared = Set<Int>()
+    for end in 1..=sung.size {
+      for start in 0..end {
+        piece = sung[start..end]
+        if others.any(
+          other => (start == 0 and other.starts_with(piece))
+            or (end == sung.size and other.ends_with(piece))
+            or (piece.size >= 6 and other.contains(piece))
+        ) {
+          for letter in start..end { shared.add(letter) }
+        }
       }
     }
 
-    expect is_near == (2 * (start + end) >= keys[i].size)
+    expect is_near == (2 * shared.size >= sung.size)
   }
 }
 

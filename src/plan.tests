@@ -166,3 +166,10 @@ test "whichever line is misheard, and in whatever order the answers come, the so
   plan = work_through(recording.song, n => rng.below(n), question => recording.answer(question))
   expect recording.missed_by(plan).is_empty()
 }
+
+test "a reworded chorus doesn't cost the song its timings" {
+  var recording = record(each("VCVCC", "VCCC"))
+  size = recording.sung.size
+  for line in [size - 4, size - 3] { recording.reword(line, :end) }
+  expect recording.missed_by(recording.solve()).is_empty()
+}

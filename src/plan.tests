@@ -173,3 +173,21 @@ test "a reworded chorus doesn't cost the song its timings" {
   for line in [size - 4, size - 3] { recording.reword(line, :end) }
   expect recording.missed_by(recording.solve()).is_empty()
 }
+
+// Three choruses in a row are too long to align, and have no line that's safe to divide them at.
+test "however its choruses are reworded, a song is timed as it's sung, with no wrong anchor" (
+  seed: u64,
+) {
+  var rng = random.new(seed)
+  parts = List.filled_by(1 + rng.below(4), _ => ["V", "VC", "VCC"][rng.below(3)])
+  var recording = record("C".repeat(rng.below(3)) + parts.join(""))
+  recording.takes_last_place = rng.chance(0.5)
+  for line in 0..recording.sung.size {
+    if recording.song.lines[line].starts_with("Chorus") and rng.chance(0.3) {
+      recording.reword(line, studio.Rewording.all[rng.below(4)])
+    }
+  }
+
+  plan = work_through(recording.song, n => rng.below(n), question => recording.answer(question))
+  expect recording.missed_by(plan).is_empty() and plan.withdrawn.is_empty()
+}

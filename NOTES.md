@@ -16,7 +16,8 @@
   ones, so doubt passes along a whole run of anchors. A line that isn't sung is surrounded by lines
   that were found one at a time, and its passage can then be a dozen lines or more.
 - **When is a line nearly a repeat?** Here, when at least half of it is found in other lines.
-  That's a guess. Such a line can't vouch for its neighbors, but it may still be a first anchor.
+  That's a guess. Such a line can't vouch for its neighbors, and is only an anchor, even a first
+  one, where there's no better line.
 
 ## Rules that must always hold
 1. Every line comes back, with its exact text, in its order.
@@ -34,6 +35,8 @@
 - A song needs at least a millisecond for each line, or the album is refused. It may have no lines.
 - A line isn't tried as an anchor if it has no letters or digits, or if another line in its stretch
   contains it.
+- A line that nearly repeats in its stretch is only tried once no other line is left. After a misfit
+  it isn't used to divide those lines again, so they may be aligned as a `long_stretch`.
 - Where sightings contradict each other, those with the most confidence in total become anchors. The
   others were never anchors, so they aren't listed as withdrawn.
 - When a stretch doesn't fit, the anchor that's withdrawn is the one that's been beside more misfits,

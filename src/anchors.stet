@@ -5,35 +5,34 @@ import ./words
 
 // Returns the longest distinctive line of every `spacing` lines, leaving out those in
 // `passed_over`. A line is distinctive if nothing else in the stretch could be mistaken for it.
-// "Hold on" isn't distinctive beside "Hold on to me", though it doesn't repeat.
+// "Hold on" isn't distinctive beside "Hold on to me", though it doesn't repeat. A song's lines may
+// all be alike, so `may_use_twins` allows those that nearly repeat, where there's nothing better.
 pub fn candidates(
   board: Board,
   stretch: Stretch,
   spacing: Size,
   passed_over: Set<Size>,
+  may_use_twins: Bool = true,
 ) -> List<Size> {
   require spacing >= 1
   claim every line in result {
     stretch.first <= line < stretch.end and board.is_alone_in(stretch, line)
   }
 
-  var lines = List<Size>()
-  for line in stretch.first..stretch.end { lines.push(line) }
-
-  is_contained = words.contained(board.keys[stretch.first..stretch.end])
-  var chosen = List<Size>()
-  for group in lines.chunks(spacing) {
-    longest_first = group.sorted_by(line => -board.keys[line].size)
-    if longest_first.first_where(
-      line => not passed_over.has(line)
-        and not is_contained[line - stretch.first]
-        and not board.keys[line].is_empty()
-    ) is some(line) {
-      chosen.push(line)
-    }
+  keys = board.keys[stretch.first..stretch.end]
+  is_contained = words.contained(keys)
+  var usable = List<Size>()
+  for offset, sung in keys {
+    line = stretch.first + offset
+    if not (passed_over.has(line) or is_contained[offset] or sung.is_empty()) { usable.push(line) }
   }
 
-  chosen
+  has_twin = words.twins(keys)
+  distinctive = usable.filter(line => not has_twin[line - stretch.first])
+  best = if distinctive.is_empty() and may_use_twins { usable } else { distinctive }
+  best
+    .chunks_by(line => (line - stretch.first) / spacing)
+    .filter_map(group => group.max_by(line => board.keys[line].size))
 }
 
 // The best chain of sightings that ends at the one numbered `last`. Its `lead` is the time that it

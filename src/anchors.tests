@@ -72,3 +72,9 @@ test "no other choice of sightings has more confidence" (drawn: [(Start, Length,
     expect not can_be_laid_out(other) or total(other) <= total(believed)
   }
 }
+
+test "a line that nearly repeats is only offered if nothing else is" {
+  lines: [Str] = ["There's a lamp still burning", "Salt", "There's a candle still burning"]
+  expect chosen_from(lines, 1) == [1]
+  expect chosen_from(lines, 1, passed_over: [1]) == [0, 2]
+}

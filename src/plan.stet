@@ -204,11 +204,11 @@ fn Plan.lines_to_locate(self, stretch: Stretch, work: Work) -> List<Size> {
   passed_over = work.tried.union(@withdrawn)
   if work.setback is none {
     is_ready = stretch.size() <= max_short_lines and not @board.is_whole_song(stretch)
-    return if is_ready {
-      []
-    } else {
-      anchors.candidates(@board, stretch, anchor_spacing, passed_over)
-    }
+    if is_ready { return [] }
+
+    // After a misfit, another line that nearly repeats would likely be misheard in the same way.
+    may_use_twins = @misfits[stretch.first..stretch.end].all(count => count == 0)
+    return anchors.candidates(@board, stretch, anchor_spacing, passed_over, may_use_twins)
   }
 
   // It can't be aligned whole, so save what can be found a line at a time. Withdrawn lines come

@@ -90,8 +90,7 @@ test "a chorus's line with a word changed doesn't vouch for the lines after it" 
   var recording = record("VCVCC")
   recording.on_misfit = :squeezes_all
   recording.song.lines[11] = "The last line of the verse, and the longest"
-  recording.song.lines[13] = "Chorus, part 1, oh"
-  recording.originals["Chorus, part 1, oh"] = "Chorus, part 1"
+  recording.reword(13, :end)
   recording.mishear(11, 3, 80)
 
   // Line 13 is only ever found along with others.
@@ -112,10 +111,7 @@ test "a chorus's line with a word changed doesn't vouch for the lines after it" 
 // Lines 16 and 17 are heard a chorus early, and the lines before them can't be found.
 test "a chorus's line with words added at both ends is marked if it's in the wrong chorus" {
   var recording = record("VCVCC")
-  for (line, text) in [(16, "Oh, chorus, part 0, all night"), (17, "And chorus, part 1, yeah")] {
-    recording.originals[text] = recording.song.lines[line]
-    recording.song.lines[line] = text
-  }
+  for line in [16, 17] { recording.reword(line, :both_ends) }
 
   plan = work_through(
     recording.song,
@@ -123,7 +119,7 @@ test "a chorus's line with words added at both ends is marked if it's in the wro
     question => match question.task {
       :locate(line) if line is 0 | 11 | 16 => recording.answer(question)
       :align if question.stretch.first == 17 => recording.answer(question)
-      else => if question.stretch.size() > 4 { :setback(:no_fit) } else { :setback(:refused) }
+      else => :setback(:refused)
     },
   )
   expect plan.board.timings[17]?.heard.span == recording.sung[13]

@@ -24,10 +24,10 @@ pub data Recording {
 // What the aligner does with lines that don't fit. It gives a squeezed line a low confidence.
 pub type Misfit = says_so | squeezes_all | squeezes_the_rest
 
-// Sixteen letters that no other line has, so that one verse doesn't nearly repeat another.
-fn made_up_words(line: Size) -> Text {
-  var rng = random.new(u64(line)), letters = ""
-  for _ in 0..16 { letters.push_char(Char(u8('a' + rng.below(26)))) }
+// Letters that no other seed gives, so that one line doesn't nearly repeat the next.
+fn made_up_words(seed: Size, size: Size) -> Text {
+  var rng = random.new(u64(seed)), letters = ""
+  for _ in 0..size { letters.push_char(Char(u8('a' + rng.below(26)))) }
   letters
 }
 
@@ -40,9 +40,9 @@ pub fn record(form: Str) -> Recording {
       number = lines.size.zero_pad(3)
       sung.push(Span { start: 5000 + lines.size * 4000, end: 8000 + lines.size * 4000 })
       lines.push(match kind {
-        'C' => "Chorus, part {part}"
-        'B' => "Bridge, part {part}"
-        else => "Verse {number}, {made_up_words(lines.size)}"
+        'C' => "Chorus, part {part}, {made_up_words(1000 + part, 12)}"
+        'B' => "Bridge, part {part}, {made_up_words(2000 + part, 12)}"
+        else => "Verse {number}, {made_up_words(lines.size, 16)}"
       })
     }
   }

@@ -78,3 +78,16 @@ test "a line that nearly repeats is only offered if nothing else is" {
   expect chosen_from(lines, 1) == [1]
   expect chosen_from(lines, 1, passed_over: [1]) == [0, 2]
 }
+
+test "a line that's typed in another way the second time still repeats" {
+  (first, second) = each(
+    ("Don't let me go", "Don´t let me go"),
+    ("Don't let me go", "Donʼt let me go"),
+    ("Love me", "Love me ❤\u{fe0f}"),
+    ("İçimde bir sızı", "içimde bir sızı"),
+    ("Işıklar sönünce", "ışıklar sönünce"),
+    ("Σ' αγαπώ", "Σ' ΑΓΑΠΩ"),
+    ("حبيبي", "حبيـــبي"),
+  )
+  expect chosen_from([first, second], 1).is_empty()
+}

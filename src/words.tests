@@ -80,3 +80,25 @@ test "two lines are twins if half of each is the same words, whatever comes befo
 
   expect twins(keys_of(reworded + others))[..2] == [true, true]
 }
+
+test "no character changes a key by its case, and none but a letter or a digit is part of one" {
+  var wrong = List<Int>()
+
+  // The planes between these have nothing but Chinese characters, which have no case.
+  for (first, end) in [(0, 0x2_0000), (0xe_0000, 0xe_1000)] {
+    for code in first..end {
+      char = Char.of(u32(code)) else continue
+      typed = "a{char}"
+      is_sung = unicode.category(char).label[0] is 'L' | 'N' or unicode.upper_char(char) != char
+      forms: List<Text> = if is_sung {
+        [unicode.upper(typed), unicode.lower(typed), unicode.nfd(typed)]
+      } else {
+        ["a"]
+      }
+
+      if forms.any(form => key(form) != key(typed)) { wrong.push(code) }
+    }
+  }
+
+  expect wrong.size == 0
+}

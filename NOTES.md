@@ -6,7 +6,7 @@
 - **What is a "first anchor"?** Here it's one that was looked for in the whole song. A chorus line
   may become a later anchor, between anchors that leave only one copy of it in the stretch.
 - **When does a line "repeat"?** Here, whenever another line has the same letters and digits,
-  whatever their case, spacing and punctuation.
+  whatever their case, accents and other marks, spacing, punctuation and emoji.
 - **Is a blank line a line?** Nobody sings it, so it can't be timed. An album that has one is
   refused, and the message names it.
 - **Does a squeezed stretch "fit"?** An aligner may force lines into a window with a low confidence,

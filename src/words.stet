@@ -1,21 +1,36 @@
 // Compares lines by what's sung, and not by how it's written.
 import unicode
 
-// Returns a line's letters, marks and digits, in one case. Two lines with the same key sound alike.
+// Returns a line's letters and digits, in one case and without accents. Two lines with the same key
+// sound alike. It's safer to make two lines alike than to miss a repeat.
 pub fn key(line: Str) -> Text {
-  var sung = ""
-  for char in unicode.name_key(unicode.nfkc(line)).chars {
-    if unicode.category(char).label[0] is 'L' | 'M' | 'N' { sung.push_char(char) }
+  // Symbols go first, since some of them decompose into letters, as ™ does.
+  plain = unicode.nfkd(keep(line, char => not unicode.is_punctuation_or_symbol(char)))
+
+  // Folding alone would keep the Turkish ı apart from its capital, I.
+  unicode.nfc(keep(unicode.fold_full(unicode.upper(plain)), is_sung))
+}
+
+// Modifier letters stand in for apostrophes, or draw a word out.
+fn is_sung(char: Char) -> Bool {
+  category = unicode.category(char)
+  category.label[0] is 'L' | 'N' and category is not :modifier_letter
+}
+
+fn keep(text: Str, is_wanted: fn(Char) -> Bool) -> Text {
+  var kept = ""
+  for char in text.chars {
+    if is_wanted(char) { kept.push_char(char) }
   }
 
-  sung
+  kept
 }
 
 test key {
   "Hold on, hold on!"  => "holdonholdon"
   " HOLD ON (hold-on)" => "holdonholdon"
   "Don’t"              => "dont"
-  "CAFE\u{301} ９９"   => "café99"
+  "CAFE\u{301} ９９"   => "cafe99"
   "海へ、行こう。"     => "海へ行こう"
   "♪ …"                => ""
 }

@@ -114,6 +114,17 @@ def test_the_deadline_holds_while_thousands_of_anchors_are_in_doubt():
     assert sum(line["source"] == "anchor" for line in song["lines"]) >= 1000
 
 
+def test_getting_ready_counts_toward_the_deadline():
+    album = one_song(unlike_lines(5000))
+    album["songs"] *= 80
+    call_times = []
+
+    process = start(album, 0.05, "--deadline", "3s", listen=lambda *_: call_times.append(time.monotonic()))
+    finish(process, album, exit_code=1)
+    late = max(call_times, default=0) - (process.began + 3)
+    assert late < ALBUM_GRACE_SECONDS, f"still calling {late:.2f} s after the deadline"
+
+
 def test_a_signal_delivers():
     album = generated_album(12, 60)
     process = start(album, 0.5)
@@ -132,5 +143,6 @@ test_the_demo()
 test_the_deadline_cuts_calls_short()
 test_the_deadline_holds_for_a_very_long_song()
 test_the_deadline_holds_while_thousands_of_anchors_are_in_doubt()
+test_getting_ready_counts_toward_the_deadline()
 test_a_signal_delivers()
 test_far_more_than_an_album()

@@ -105,7 +105,7 @@ fn run(options: Options) -> u8 {
 
   // A signal brings the deadline forward.
   (exit_code, received) = sockets.until_signal([:int, :term, :hup], 5s, () => {
-    plans = runner.time_album(record, service, options.jobs, due - Clock.monotonic())
+    plans = runner.time_album(record, service, options.jobs, due)
     as_cleanup(() => deliver(Sheet.new(record, plans), options.out))
   })
 

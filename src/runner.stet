@@ -12,19 +12,19 @@ shared port Warnings = Set<Text> { add }
 
 const answered = tasks.Notify.new()
 
-// Returns each song's plan, as far as it got by the time limit or a cancel.
+// Returns each song's plan, as far as it got by the deadline or a cancel.
 pub fn time_album(
   album: Album,
   aligner: Aligner,
   max_calls: Int,
-  time_limit: Duration,
+  due: MonotonicTime,
 ) -> List<Plan> {
   claim never uses Jobs.report except [do_job]
 
   with Jobs = Schedule.new(album), Warnings = Set<Text>() {
     // A call may still be open for a stretch whose anchor was withdrawn. Nobody waits for it.
     tasks.limit_waits(
-      time_limit,
+      due - Clock.monotonic(),
       () => tasks.cancel_when(
         () => { _ = answered.wait_until(forever, () => Jobs.is_finished()) },
         () => tasks.workers(max_tasks: max_calls, wait_for_job, job => do_job(album, aligner, job)),

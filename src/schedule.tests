@@ -73,3 +73,37 @@ test "stopping keeps an anchor whose round wasn't over" {
   schedule.report(job, recording.answer(job.question), now)
   expect schedule.stop()[0].board.timings.count(slot => slot is not none) == 1
 }
+
+// Makes calls one at a time, until there are none left or it has made `max_calls`.
+fn Schedule.run(edit self, max_calls: Int, answer: fn(Job) -> Answer) {
+  var now = Clock.monotonic(), calls = 0
+  while calls < max_calls and not @is_finished() {
+    match @next(now) {
+      :wait(delay) => now += delay
+      :ask(job) => {
+        calls += 1
+        now += 1s
+        @report(job, answer(job), now)
+      }
+    }
+  }
+}
+
+// Returns the lines that aren't timed, when each call about one of the `cursed` lines fails.
+fn lost_with(recording: Recording, cursed: [Int]) -> List<Int> {
+  var schedule = schedule_of([recording])
+  schedule.run(1000, job => {
+    lines = job.question.lines(recording.song)
+    if cursed.any(line => lines.has(recording.song.lines[line])) {
+      :silence
+    } else {
+      recording.answer(job.question)
+    }
+  })
+
+  recording.missed_by(schedule.stop()[0])
+}
+
+test "a song isn't lost because the aligner always fails on the first line that's sought" {
+  expect lost_with(record("CVC"), [4]) == [4]
+}

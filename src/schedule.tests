@@ -1,3 +1,4 @@
+import random
 import ./studio { Recording, record }
 
 fn schedule_of(recordings: [Recording]) -> Schedule {
@@ -106,4 +107,18 @@ fn lost_with(recording: Recording, cursed: [Int]) -> List<Int> {
 
 test "a song isn't lost because the aligner always fails on the first line that's sought" {
   expect lost_with(record("CVC"), [4]) == [4]
+}
+
+// Each verse keeps a line of its own, since nothing else could tell the choruses around it apart.
+test "whichever lines the aligner always fails on, only those are lost" (seed: u64) {
+  var rng = random.new(seed)
+  parts = List.filled_by(1 + rng.below(3), _ => ["V", "VC", "VCB"][rng.below(3)])
+  recording = record("C".repeat(rng.below(2)) + parts.join(""))
+
+  var verse_lines = List
+    .filled_by(recording.sung.size, line => line)
+    .filter(line => recording.song.lines[line].starts_with("Verse"))
+  rng.shuffle(edit verse_lines)
+  cursed = verse_lines.first_items(rng.below(4)).sorted()
+  expect lost_with(recording, cursed) == cursed
 }

@@ -47,6 +47,7 @@
 - A timeout, a lost connection, a 408, 429 or 5xx, or a body that isn't JSON is retried until the
   deadline, after waits that grow from 250 ms to 10 s. Retry-After pauses all calls. Each kind of
   trouble is mentioned once on standard error.
+- Once each call for a stretch has failed three times, other lines in it are looked for as well.
 - Earlier songs go first, so a short deadline leaves whole songs. Retries go behind new questions.
 - Untimed lines share the gap between their timed neighbors evenly.
 - At the deadline the calls stop, and the lyrics are then written, which takes a moment more. Reading

@@ -16,6 +16,9 @@ pub const min_confidence = 60
 // How many times a stretch is asked for, if the answers are impossible.
 const max_bad_answers = 3
 
+// How often a question gets silence before other lines are sought too. It's still asked again.
+const max_silences = 3
+
 // How many anchors one line may cost. If it still doesn't fit, it probably isn't sung as written.
 const max_misfits = 3
 
@@ -61,11 +64,16 @@ pub spec fn was_given(history: [Exchange], stretch: Stretch, line: Int, heard: H
 // How far an open stretch has got. If nothing is awaited, it's been given up.
 type Work {
   awaited: Set<Task> = Set(),
-  silent: Set<Task> = Set(),
+  silences: Map<Task, Int> = Map(),
   tried: Set<Size> = Set(),
   sightings: List<Sighting> = [],
   bad_answers: Int = 0,
   setback: Setback? = none,  // why it couldn't be aligned as a whole
+}
+
+// Whether every question that's awaited has had silence this many times.
+fn Work.is_silent(self, times: Int) -> Bool {
+  @awaited.all(task => (@silences.get(task) else 0) >= times)
 }
 
 pub type Plan {
@@ -176,12 +184,10 @@ pub fn Plan.new_questions(edit self) -> List<Question> {
     invariant every i in 0..done { @work.has(stretches[i]) }
 
     var work = earlier.swap_remove(stretch) else Work {}
-    if work.awaited.is_empty() {
-      tasks = @next_tasks(stretch, work)
-      work.awaited = Set.of(tasks)
-      questions.append(tasks.map(task => Question { stretch, task }))
-      prove if tasks.size > 0 { work.awaited.has(tasks[0]) }
-    }
+    tasks = @next_tasks(stretch, work)
+    work.awaited.extend(tasks)
+    questions.append(tasks.map(task => Question { stretch, task }))
+    prove if tasks.size > 0 { work.awaited.has(tasks[0]) }
 
     prove work.seeks_no_repeat(@board, stretch)
     prove work.awaited.size > 0 or work.setback is not none
@@ -193,11 +199,20 @@ pub fn Plan.new_questions(edit self) -> List<Question> {
 
 fn Plan.next_tasks(self, stretch: Stretch, work: Work) -> List<Task> {
   claim every task in result { task.seeks_no_repeat(@board, stretch) }
-  claim result.size > 0 or work.setback is not none
+  claim result.size > 0 or work.awaited.size > 0 or work.setback is not none
 
-  lines = @lines_to_locate(stretch, work)
-  if lines.is_empty() and work.setback is none { return [:align] }
+  is_idle = work.awaited.is_empty()
+  lines = if is_idle { @lines_to_locate(stretch, work) } else { @ways_around(stretch, work) }
+  if is_idle and lines.is_empty() and work.setback is none { return [:align] }
   lines.map(line => Task.locate(line))
+}
+
+// If all of a stretch's calls keep failing, other lines may still divide it. The aligner may only
+// be down, though, so this is no reason to risk a line that was withdrawn or that nearly repeats.
+fn Plan.ways_around(self, stretch: Stretch, work: Work) -> List<Size> {
+  if stretch.size() == 1 or not work.is_silent(max_silences) { return [] }
+  passed_over = work.tried.union(@withdrawn)
+  anchors.candidates(@board, stretch, anchor_spacing, passed_over, may_use_twins: false)
 }
 
 fn Plan.lines_to_locate(self, stretch: Stretch, work: Work) -> List<Size> {
@@ -279,7 +294,7 @@ pub fn Plan.hear(edit self, question: Question, answer: Answer) {
   @history = proof_only(@history + [Exchange { question, answer }])
   edit work = @work[question.stretch]
   if answer is :silence {
-    work.silent.add(question.task)
+    work.silences.increment(question.task)
   } else {
     work.awaited.swap_remove(question.task)
   }
@@ -304,7 +319,7 @@ fn Plan.hear_location(edit self, stretch: Stretch, line: Size, answer: Answer) {
   }
 
   // A call that keeps failing mustn't hold up a stretch that can be divided without it.
-  if work.silent.has_all(work.awaited) { @pin_sightings(stretch) }
+  if work.is_silent(1) { @pin_sightings(stretch) }
 }
 
 // For when time is up: pins the lines that have been located, without waiting for the others.

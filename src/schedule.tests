@@ -26,7 +26,7 @@ test "an earlier song's stretches go before a later song's anchors" {
 }
 
 test "a question that gets silence is asked again, after longer and longer waits" {
-  var schedule = schedule_of([record("V")]), now = Clock.monotonic()
+  var schedule = schedule_of([record("CC")]), now = Clock.monotonic()
   for delay in [250ms, 500ms, 1s, 2s, 4s, 8s, 10s, 10s] {
     schedule.report(schedule.take_job(now), :silence, now)
     expect schedule.next(now) == :wait(delay)

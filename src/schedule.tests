@@ -122,3 +122,22 @@ test "whichever lines the aligner always fails on, only those are lost" (seed: u
   cursed = verse_lines.first_items(rng.below(4)).sorted()
   expect lost_with(recording, cursed) == cursed
 }
+
+// Returns how many songs have some of their lines timed, but not all.
+fn Schedule.scrap_count(self) -> Int {
+  @stop().count(plan => {
+    timings = plan.board.timings
+    timings.any(slot => slot is none) and timings.any(slot => slot is not none)
+  })
+}
+
+test "a short deadline leaves whole songs, though every fourth call fails" {
+  recording = record("VCVC")
+  var schedule = schedule_of(List.filled(12, recording)), calls = 0
+  schedule.run(30, job => {
+    calls += 1
+    if calls % 4 == 0 { :silence } else { recording.answer(job.question) }
+  })
+
+  expect schedule.scrap_count() <= 1
+}

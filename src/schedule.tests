@@ -141,3 +141,34 @@ test "a short deadline leaves whole songs, though every fourth call fails" {
 
   expect schedule.scrap_count() <= 1
 }
+
+// The second song is the one that's begun while a retry waits.
+test "whichever calls fail now and then, and whenever it stops, at most two songs are half done" (
+  seed: u64,
+) {
+  var rng = random.new(seed), failures_in_a_row = List.filled(8, 0)
+  recordings = List.filled_by(8, _ => record(["V", "VCVC", "VCBVCB", "CC"][rng.below(4)]))
+  var schedule = schedule_of(recordings)
+  schedule.run(rng.below(80), job => {
+    edit failures = failures_in_a_row[job.song]
+    failures = if max(failures, job.failures) < 2 and rng.chance(0.3) { failures + 1 } else { 0 }
+    if failures > 0 { :silence } else { recordings[job.song].answer(job.question) }
+  })
+
+  expect schedule.scrap_count() <= 2
+}
+
+test "whenever the aligner starts to fail on a song, it's soon left for the next one" {
+  recordings = [record("VCVCV"), record("VCVC")]
+  good_calls = each(0..6)
+  var schedule = schedule_of(recordings), first_song_calls = 0
+
+  // The first song has six questions at most, and may take two retries. The second has four.
+  schedule.run(12, job => {
+    if job.song == 0 { first_song_calls += 1 }
+    is_failing = job.song == 0 and first_song_calls > good_calls
+    if is_failing { :silence } else { recordings[job.song].answer(job.question) }
+  })
+
+  expect schedule.stop()[1].is_finished()
+}

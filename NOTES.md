@@ -48,7 +48,8 @@
   deadline, after waits that grow from 250 ms to 10 s. Retry-After pauses all calls. Each kind of
   trouble is mentioned once on standard error.
 - Once each call for a stretch has failed three times, other lines in it are looked for as well.
-- Earlier songs go first, so a short deadline leaves whole songs. Retries go behind new questions.
+- Earlier songs go first, so a short deadline leaves whole songs. After three failed calls in a row,
+  a song's retries go behind the other songs' questions.
 - Untimed lines share the gap between their timed neighbors evenly.
 - At the deadline the calls stop, and the lyrics are then written, which takes a moment more. Reading
   the album and choosing a round's anchors aren't interrupted either. For 50,000 lines, all of that

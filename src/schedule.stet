@@ -7,7 +7,11 @@ import ./plan { Answer, Exchange, Plan, Question }
 const first_retry_delay = 250ms
 const max_retry_delay = 10s
 
-pub data Job { song: Size, question: Question, failures: Int = 0 }
+// A song keeps its place in line through this many failed calls in a row.
+const forgiven_failures = 2
+
+// `demerits` is how many more than that its song had when the job was queued.
+pub data Job { song: Size, question: Question, demerits: Int = 0, failures: Int = 0 }
 data Retry { due: MonotonicTime, job: Job }
 
 // `wait` says how long there'll be nothing to ask, unless an answer comes first.
@@ -15,6 +19,7 @@ pub type Turn = ask(Job) | wait(Duration)
 
 pub type Schedule {
   plans: List<Plan>,
+  failures_in_a_row: List<Int>,  // for each song
   ready: Heap<Job> = Heap(),
   resting: Heap<Retry> = Heap(),
   paused_until: MonotonicTime = MonotonicTime.distant_past(),
@@ -23,9 +28,9 @@ pub type Schedule {
   claim every plan in @plans { plan.is_current() }
 
 // Earlier songs go first, so that a short deadline leaves whole songs and not scraps of every one.
-// Retries go last, so that a song on which the aligner keeps failing can't starve the others.
+// But a song on which the aligner keeps failing goes last, so that it can't starve the others.
 fn is_more_urgent(a: Job, b: Job) -> Bool {
-  (a.failures, a.song, a.question.stretch.first) < (b.failures, b.song, b.question.stretch.first)
+  (a.demerits, a.song, a.question.stretch.first) < (b.demerits, b.song, b.question.stretch.first)
 }
 
 fn is_due_sooner(a: Retry, b: Retry) -> Bool { a.due < b.due }
@@ -41,15 +46,15 @@ pub fn Schedule.new(album: Album) -> Schedule {
     invariant plans.size == index
 
     var plan = Plan.new(song)
-    queue(edit ready, index, plan.new_questions())
+    queue(edit ready, index, plan.new_questions(), demerits: 0)
     plans.push(plan)
   }
 
-  Schedule { plans, ready }
+  Schedule { plans, failures_in_a_row: List.filled(album.songs.size, 0), ready }
 }
 
-fn queue(edit ready: Heap<Job>, song: Size, questions: [Question]) {
-  for question in questions { ready.push(Job { song, question }, is_more_urgent) }
+fn queue(edit ready: Heap<Job>, song: Size, questions: [Question], demerits: Int) {
+  for question in questions { ready.push(Job { song, question, demerits }, is_more_urgent) }
 }
 
 // Hands out a job, whose answer has to be passed to `report`.
@@ -90,13 +95,17 @@ pub fn Schedule.report(edit self, job: Job, answer: Answer, now: MonotonicTime) 
     }
   }
 
+  edit in_a_row = @failures_in_a_row[job.song]
+  in_a_row = if answer is :silence { in_a_row + 1 } else { 0 }
+  demerits = max(in_a_row - forgiven_failures, 0)
+
   edit plan = @plans[job.song]
   plan.hear(job.question, answer)
-  queue(edit @ready, job.song, plan.new_questions())
+  queue(edit @ready, job.song, plan.new_questions(), demerits)
   if answer is :silence {
     failures = job.failures + 1
     due = now + backoff.delay_after(failures, first_retry_delay, max_retry_delay)
-    @resting.push(Retry { due, job: Job { ..job, failures } }, is_due_sooner)
+    @resting.push(Retry { due, job: Job { ..job, demerits, failures } }, is_due_sooner)
   }
 }
 

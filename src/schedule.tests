@@ -34,10 +34,15 @@ test "a question that gets silence is asked again, after longer and longer waits
   }
 }
 
-test "a retry goes behind other songs' new questions" {
-  var schedule = schedule_of([record("V"), record("V")])
-  now = Clock.monotonic()
-  schedule.report(schedule.take_job(now), :silence, now)
+test "a song goes behind the others at its third failure in a row" {
+  var schedule = schedule_of([record("V"), record("V")]), now = Clock.monotonic()
+  for _ in 0..3 {
+    now += 1m
+    job = schedule.take_job(now)
+    expect job.song == 0
+    schedule.report(job, :silence, now)
+  }
+
   expect schedule.take_job(now + 1m).song == 1 and schedule.take_job(now + 1m).song == 0
 }
 

@@ -26,3 +26,9 @@ test "a song that can't be timed is refused, with the place and the reason" {
   expect refusal(album_with(each("-1", "1.5", "9007199254740992"), "[]"))
     .contains("songs[0].duration_ms")
 }
+
+test "half of an emoji is refused, since its line couldn't come back as it was written" {
+  expect refusal(album_with("9000", `["Love me \ud83d"]`))
+    == "it has half of a surrogate pair, which isn't Unicode"
+  expect parse(album_with("9000", `["\ud83d\ude00"]`)).songs[0].lines == ["😀"]
+}

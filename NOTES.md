@@ -33,6 +33,7 @@
 
 ## Other rules
 - A song needs at least a millisecond for each line, or the album is refused. It may have no lines.
+- An album is refused if it isn't UTF-8, or has an escape for half of a surrogate pair.
 - A line isn't tried as an anchor if it has no letters or digits, or if another line in its stretch
   contains it.
 - A line that nearly repeats in its stretch is only tried once no other line is left. After a misfit

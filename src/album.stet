@@ -1,4 +1,5 @@
 // The album whose lyrics are to be timed, as the lyrics team supplies it.
+import error
 import json { Json }
 import unicode
 
@@ -15,4 +16,11 @@ pub data Album { title: Text, songs: List<Song> }
 
 pub Album is Json
 
-pub fn parse(contents: [u8]) -> Album { json.decode<Album>(contents) }
+pub fn parse(contents: [u8]) -> Album {
+  // The reader would put U+FFFD in its place, and the line would lose its exact text.
+  if json.has_lone_surrogate(contents) {
+    fail error.other("it has half of a surrogate pair, which isn't Unicode")
+  }
+
+  json.decode<Album>(contents)
+}

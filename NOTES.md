@@ -8,10 +8,19 @@
 - **When does a line "repeat"?** Here, whenever another line has the same letters and digits,
   whatever their case, accents and other marks, spacing, punctuation and emoji.
 - **Is a blank line a line?** Nobody sings it, so it can't be timed. An album that has one is
-  refused, and the message names it.
+  refused, and the message names it. So one gap between stanzas stops the whole album.
+- **Is a heading a line?** Here "[Chorus]" is one that isn't sung. With a heading on each section,
+  every line of a song is marked. Headings and blank lines could be passed through untimed, but the
+  spec gives every line a time.
 - **Does a squeezed stretch "fit"?** An aligner may force lines into a window with a low confidence,
   and not say that they don't fit. Here that costs no anchor. The lines are kept and marked, and so
-  are the anchors beside them.
+  are the anchors beside them. Times outside the window, or a 422, cost no anchor either. If the
+  real aligner reports misfits in one of these ways, no wrong anchor is ever withdrawn.
+- **Can a sure answer be trusted if it fits?** Here it is, so an anchor that's heard in the intro, or
+  lines that are squeezed in with a high confidence, are delivered wrong and unmarked. Catching them
+  would take a second call for each anchor, or a limit on how fast a line can be sung.
+- **How many anchors may a line cost?** Here three, since it may not be sung at all. Where several
+  wrong anchors agree, one can outlast that, and stay beside lines that don't fit. They're all marked.
 - **How much listening is too much?** Two wrong anchors side by side can't be told from two right
   ones, so doubt passes along a whole run of anchors. A line that isn't sung is surrounded by lines
   that were found one at a time, and its passage can then be a dozen lines or more.
@@ -49,6 +58,7 @@
   deadline, after waits that grow from 250 ms to 10 s. Retry-After pauses all calls. Each kind of
   trouble is mentioned once on standard error.
 - Once each call for a stretch has failed three times, other lines in it are looked for as well.
+  So in an outage, each distinctive line may be retried, and not just one line in four.
 - Earlier songs go first, so a short deadline leaves whole songs. After three failed calls in a row,
   a song's retries go behind the other songs' questions.
 - Untimed lines share the gap between their timed neighbors evenly.

@@ -84,11 +84,11 @@ These hold whatever the aligner answers, and whenever the run stops.
 
 **Anchors**
 - No line that's written twice in a song is a first anchor, and no line is sought as an anchor in a
-  stretch where it repeats. That a change of case or punctuation still counts as a repeat is only
-  tested.
+  stretch where it repeats. That a change of case, accents or punctuation still counts as a repeat is
+  only tested.
 - Withdrawing an anchor discards every timing that depended on it, directly or through other
   anchors, and no others. No timing is ever held without the anchors that it was found between, and
-  an answer that's no longer awaited changes nothing.
+  an answer that's no longer awaited changes no timing.
 - An awaited alignment is taken if its lines are in order and inside the window. A sure sighting is
   kept, and if it's the last of its round and leaves room for the other lines, the stretch gets an
   anchor. Which lines are sought, and which sightings win, is only tested.
@@ -110,8 +110,9 @@ One more proof assumes something of the aligner: **an unmarked line is timed as 
 many anchors and choruses were mixed up. It assumes that the song's lines are sung once each, in
 order, that a sure answer in a short stretch or for an anchor has the times of one of them, and that a
 line without a twin is in its own place if it was aligned along with others. So it says nothing about
-a chorus that's sung more often than it's written, or a sure answer that lands on an instrumental.
-Nothing catches those if they fit with their neighbors.
+a chorus that's sung more often than it's written, a sure answer that lands on an instrumental, or
+lines that are squeezed in with a high confidence. Nothing catches those if they fit with their
+neighbors.
 
 ### Where the proofs stop
 They start from the album once it's been read, and from the JSON library's reading of a response.
@@ -121,6 +122,7 @@ That the songs delivered are the album's, in its order, is checked on every run.
 
 ### Only tested
 With generated songs and answers, a simulated network with faults, and the built program: that a good
-aligner gets every line timed, the list of withdrawn anchors, retries, the limit on open calls, signals,
-the JSON's names, reading and writing files, and the deadline. The built program has to deliver an
-album within 0.5 s of its deadline, and a song of 50,000 lines within 1 s.
+aligner gets every line timed, even with reworded choruses, that a line on which it always fails doesn't
+cost the others, the list of withdrawn anchors, retries, the order of calls, the limit on open calls,
+signals, the JSON's names, reading and writing files, and the deadline. The built program has to deliver
+an album within 0.5 s of its deadline, and a song of 50,000 lines within 1 s.

@@ -323,6 +323,7 @@ pub fn Board.fill(edit self, stretch: Stretch, answer: [Heard]) -> Bool {
   if not is_possible(stretch, answer) { return false }
 
   for offset, heard in answer {
+    // The lines so far have the answer's times, and no other line has changed.
     invariant every i in 0..@timings.size {
       if stretch.first <= i < stretch.first + offset {
         @timings[i]
